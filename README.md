@@ -1,0 +1,3 @@
+# gedcheck
+
+Checks a GEDCOM 7.0 family tree, reports its problems by line, and prints a clean copy.

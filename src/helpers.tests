@@ -1,0 +1,14 @@
+import ./gedcom
+
+// Wraps records in a header and a trailer. The records start on line 4.
+pub fn tree(records: Str) -> Text { "0 HEAD\n1 GEDC\n2 VERS 7.0\n{records}\n0 TRLR\n" }
+
+pub fn problems(file: [u8]) -> List<Text> { gedcom.process(file).report.messages() }
+
+// Returns the problems of one person, whose lines start on line 5.
+pub fn person_problems(lines: Str) -> List<Text> { problems(tree("0 @I1@ INDI\n{lines}")) }
+
+// Returns the clean copy, without its byte-order mark.
+pub fn copy_of(file: [u8]) -> List<u8> {
+  gedcom.process(file).clean_copy.strip_prefix("\u{FEFF}") else panic("no byte-order mark")
+}

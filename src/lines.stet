@@ -1,0 +1,135 @@
+// Reads a file's lines, and prints them again. Nothing here knows what a tag means, so the copy
+// can't depend on whether a value was understood.
+import ./report { Report }
+
+const byte_order_mark = "\u{FEFF}"
+const line_ends = ascii_set("\r\n")
+const indentation = ascii_set(" \t")
+
+// The payload is kept as it was written, with its escapes, even if it isn't UTF-8.
+pub data Line { level: Size, xref: Str?, tag: Str, payload: [u8] }
+
+pub type Content = line(Line) | unreadable(bytes: [u8], level: Size?)
+
+// A line of the file that isn't blank.
+pub data Entry { number: Int, content: Content }
+
+pub fn read(input: [u8], edit report: Report) -> List<Entry> {
+  var entries = List<Entry>(), blank = List<Int>(), untidy = List<Int>()
+  for index, bytes in split(input.strip_prefix(byte_order_mark) else input) {
+    number = index + 1
+    if bytes.all(byte => indentation.has(byte)) {
+      blank.push(number)
+      continue
+    }
+
+    content = parse(bytes)
+    if printed(content) != bytes { untidy.push(number) }
+    entries.push(Entry { number, content })
+  }
+
+  report.warn_once(blank, "a blank line, which the copy leaves out")
+  report.warn_once(untidy, "stray spaces or leading zeros, which the copy leaves out")
+  for entry in entries { check_spelling(entry, edit report) }
+  entries
+}
+
+// A line ends with CR, LF or CR LF.
+fn split(input: [u8]) -> List<[u8]> {
+  var lines = List<[u8]>(), rest = input
+  while not rest.is_empty() {
+    end = rest.find_in(line_ends) else rest.size
+    lines.push(rest[..end])
+    rest = rest[end..]
+    rest = rest.strip_prefix("\r") else rest
+    rest = rest.strip_prefix("\n") else rest
+  }
+
+  lines
+}
+
+fn parse(bytes: [u8]) -> Content {
+  (digits, rest) = first_word(bytes[bytes.skip(0, indentation)..])
+  number = digits.parse_digits(10) else return :unreadable(bytes, none)
+  level = Size.of(number) else return :unreadable(bytes, none)
+  line = parse_after_level(level, rest) else return :unreadable(bytes, level)
+  :line(line)
+}
+
+fn parse_after_level(level: Size, bytes: [u8]) -> Line? {
+  (word, rest) = first_word(bytes)
+  if word.is_empty() { return none }
+  if not word.starts_with("@") {
+    return Line { level, xref: none, tag: try word.utf8(), payload: rest }
+  }
+
+  (tag, payload) = first_word(rest)
+  if tag.is_empty() { return none }
+  Line { level, xref: try word.utf8(), tag: try tag.utf8(), payload }
+}
+
+// Only one space after the word is dropped, because a payload may begin with spaces of its own.
+fn first_word(bytes: [u8]) -> ([u8], [u8]) {
+  (word, rest) = bytes[bytes.skip(0, " ")..].cut(' ')
+  (word, rest else [])
+}
+
+// Returns the clean copy.
+pub fn print(entries: [Entry]) -> List<u8> {
+  var output = copy byte_order_mark.bytes
+  for entry in entries {
+    output.extend(printed(entry.content))
+    output.push('\n')
+  }
+
+  output
+}
+
+fn printed(content: Content) -> List<u8> {
+  match content {
+    :unreadable(bytes, _) => bytes
+    :line(line) => {
+      xref = if line.xref is some(xref) { " {xref}" } else { "" }
+      head = "{line.level}{xref} {line.tag}"
+      if line.payload.is_empty() { head.into_bytes() } else { concat([head, " ", line.payload]) }
+    }
+  }
+}
+
+const tag_chars = ascii_set_where(c => c is 'A'..='Z' | '0'..='9' | '_')
+
+fn is_tag_chars(text: [u8]) -> Bool { not text.is_empty() and text.all(c => tag_chars.has(c)) }
+
+pub fn is_standard_tag(tag: Str) -> Bool { is_tag_chars(tag) and tag[0].is_letter() }
+
+pub fn is_extension_tag(tag: Str) -> Bool {
+  tag.strip_prefix("_") is some(name) and is_tag_chars(name)
+}
+
+pub fn is_xref(text: [u8]) -> Bool {
+  text.strip_prefix("@") is some(rest)
+    and rest.strip_suffix("@") is some(name)
+    and is_tag_chars(name)
+}
+
+fn is_banned(char: Char) -> Bool {
+  Int(char) is 0..=0x08 | 0x0B | 0x0C | 0x0E..=0x1F | 0x7F..=0x9F | 0xFFFE | 0xFFFF
+}
+
+fn check_spelling(entry: Entry, edit report: Report) {
+  :line(line) = entry.content
+    else return report.error(entry.number, "can't read this line, which needs a level and a tag")
+
+  if not is_standard_tag(line.tag) and not is_extension_tag(line.tag) {
+    report.error(entry.number, "\"{line.tag}\" isn't a tag, which is made of A-Z, 0-9 and _")
+  }
+
+  if line.xref is some(xref) and not is_xref(xref) {
+    report.error(entry.number, "\"{xref}\" isn't an id, which is A-Z, 0-9 and _ between @ signs")
+  }
+
+  text = line.payload.utf8() else return report.error(entry.number, "this line isn't UTF-8")
+  if text.char_list().first_where(is_banned) is some(char) {
+    report.error(entry.number, "the character U+{Int(char).hex(4).upper_ascii()} isn't allowed")
+  }
+}

@@ -1,0 +1,36 @@
+// gedcheck [FILE]
+//
+// Reports a GEDCOM 7.0 file's problems on standard error, and prints a clean copy of it.
+import cli
+import io
+import printf
+import ./gedcom
+import ./report { Report }
+
+// Checks a GEDCOM 7.0 family tree, reports its problems by line, and prints a clean copy.
+data Options {
+  file: cli.FileOrDash?,  // the tree, or else standard input
+}
+
+Options is cli.Cli { file as "FILE" }
+
+fn print_report(file_name: Str, report: Report) {
+  name = printf.replace_control_chars(file_name)
+  for message in report.messages() { io.print_error("{name}:{message}") }
+  io.print_error("{name}: {report.summary()}")
+}
+
+fn main() -> u8 {
+  options = cli.read<Options>("gedcheck") catch e { return cli.report(e) }
+  input = io.reader_or_stdin(options.file?.path()).read_all() catch e {
+    return io.report(2, "gedcheck: {e}")
+  }
+
+  outcome = gedcom.process(input)
+  print_report(options.file?.text() else "-", outcome.report)
+  io.with_stdout(add => add(outcome.clean_copy)) catch e {
+    return io.report(3, "gedcheck: the copy wasn't written: {e}")
+  }
+
+  if outcome.report.has_errors() { 1 } else { 0 }
+}

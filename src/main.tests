@@ -1,0 +1,55 @@
+// These tests run the real main on a simulated machine.
+import server/scenarios { CommandResult, run_command, start_command }
+import ./helpers { tree }
+
+fn good() -> Text { tree("0 @I1@ INDI\n1 NAME Ann") }
+
+fn bad() -> Text { tree("0 @I1@ INDI\n1 NAME Ann\noops") }
+
+fn with_tool(scene: fn()) {
+  scenarios.run(main, autostart: false, files: [("good.ged", good()), ("bad.ged", bad())], scene)
+}
+
+test "a good tree is copied, from a file or from standard input" with scenarios {
+  with_tool(() => {
+    stdout = "\u{FEFF}{good()}"
+    expect run_command("good.ged")
+      == CommandResult { stdout, stderr: "good.ged: 0 errors, 0 warnings\n" }
+    for arguments in ["", "-"] {
+      expect run_command(arguments, input: good())
+        == CommandResult { stdout, stderr: "-: 0 errors, 0 warnings\n" }
+    }
+  })
+}
+
+test "an error makes the exit code 1, and a warning doesn't" with scenarios {
+  with_tool(() => {
+    expect run_command("bad.ged") == CommandResult {
+      exit_code: 1,
+      stdout: "\u{FEFF}{bad()}",
+      stderr: "bad.ged:6: error: can't read this line, which needs a level and a tag\n"
+        + "bad.ged: 1 error, 0 warnings\n",
+    }
+
+    expect run_command("", input: "\n{good()}") == CommandResult {
+      stdout: "\u{FEFF}{good()}",
+      stderr: "-:1: warning: a blank line, which the copy leaves out\n-: 0 errors, 1 warning\n",
+    }
+  })
+}
+
+test "a missing file or a wrong option makes the exit code 2" with scenarios {
+  with_tool(() => {
+    expect run_command("x")
+      == CommandResult { exit_code: 2, stderr: "gedcheck: \"x\": no such file or folder\n" }
+    expect run_command("--nonsense").exit_code == 2
+  })
+}
+
+test "a reader that goes away ends the tool with 141" with scenarios {
+  with_tool(() => {
+    process = start_command("good.ged")
+    process.close_output()
+    expect process.wait_for_exit(1m) == 141
+  })
+}

@@ -1,0 +1,31 @@
+#!/bin/sh
+# Tests the output and exit codes of the built program, $PROGRAM. It runs in an empty folder.
+set -e
+
+# Runs a command, saves what it prints in the files out and err, and checks its exit code.
+expect_exit() {
+  expected_code=$1
+  shift
+  code=0
+  "$@" > out 2> err || code=$?
+  if [ "$code" != "$expected_code" ]; then
+    echo "$*: expected exit code $expected_code, but got $code: $(cat err)"
+    exit 1
+  fi
+}
+
+expect_text() {
+  grep -qF -- "$2" "$1" || { echo "expected '$2' in $1, but got: $(cat "$1")"; exit 1; }
+}
+
+printf '0 HEAD\r\n  1 GEDC\r\n    2 VERS 7.0\r\n0 TRLR\r\n' > in.ged
+printf '\357\273\2770 HEAD\n1 GEDC\n2 VERS 7.0\n0 TRLR\n' > expected
+expect_exit 0 "$PROGRAM" in.ged
+cmp expected out
+expect_text err 'in.ged: 0 errors, 1 warning'
+
+expect_exit 2 "$PROGRAM" missing
+expect_text err 'no such file or folder'
+
+expect_exit 0 "$PROGRAM" --help
+expect_text out usage
