@@ -1,11 +1,29 @@
 // Checks a file and makes its copy. Nothing from here down uses a port.
-import ./lines
+import ./frame
+import ./lines { Entry }
+import ./outline
 import ./report { Report }
 
-pub data Outcome { report: Report, clean_copy: List<u8> }
+// A file in another format has no copy.
+pub data Outcome { report: Report, clean_copy: List<u8>? }
 
 pub fn process(input: [u8]) -> Outcome {
+  check_and_copy(input) catch other {
+    var report = Report.new()
+    report.error(other.line, other.reason)
+    Outcome { report, clean_copy: none }
+  }
+}
+
+fn check_and_copy(input: [u8]) -> Outcome {
+  frame.check_encoding(input)
   var report = Report.new()
   entries = lines.read(input, edit report)
+  check(entries, edit report)
   Outcome { report, clean_copy: lines.print(entries) }
+}
+
+fn check(entries: [Entry], edit report: Report) {
+  tree = outline.build(entries, edit report)
+  frame.check(tree, edit report)
 }

@@ -10,5 +10,6 @@ pub fn person_problems(lines: Str) -> List<Text> { problems(tree("0 @I1@ INDI\n{
 
 // Returns the clean copy, without its byte-order mark.
 pub fn copy_of(file: [u8]) -> List<u8> {
-  gedcom.process(file).clean_copy.strip_prefix("\u{FEFF}") else panic("no byte-order mark")
+  clean_copy = gedcom.process(file).clean_copy else panic("no copy")
+  clean_copy.strip_prefix("\u{FEFF}") else panic("no byte-order mark")
 }

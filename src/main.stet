@@ -28,8 +28,10 @@ fn main() -> u8 {
 
   outcome = gedcom.process(input)
   print_report(options.file?.text() else "-", outcome.report)
-  io.with_stdout(add => add(outcome.clean_copy)) catch e {
-    return io.report(3, "gedcheck: the copy wasn't written: {e}")
+  if outcome.clean_copy is some(clean_copy) {
+    io.with_stdout(add => add(clean_copy)) catch e {
+      return io.report(3, "gedcheck: the copy wasn't written: {e}")
+    }
   }
 
   if outcome.report.has_errors() { 1 } else { 0 }

@@ -1,0 +1,64 @@
+// Checks what every GEDCOM 7 file has: a header with its version, and a trailer.
+import ./outline { Node, Outline }
+import ./report { Report }
+
+// The file is in some other format, so checking it or copying it as GEDCOM 7 would only mislead.
+pub data OtherFormat { line: Int, reason: Text }
+
+pub fn check_encoding(input: [u8]) {
+  starts: [[u8; 2]; 4] = [[0xFF, 0xFE], [0xFE, 0xFF], ['0', 0], [0, '0']]
+  if starts.any(start => input.starts_with(start)) {
+    fail OtherFormat { line: 1, reason: "this file is UTF-16, and GEDCOM 7 is always UTF-8" }
+  }
+}
+
+pub fn header(outline: Outline) -> read Node? {
+  outline.nodes.first_where(node => is_top(node, "HEAD"))
+}
+
+fn is_top(node: Node, tag: Str) -> Bool { node.parent is none and node.line.tag == tag }
+
+pub fn check(outline: Outline, edit report: Report) {
+  check_version(outline, edit report)
+
+  records = outline.nodes.filter(node => node.parent is none)
+  if not (records.first() is some(first) and is_top(first, "HEAD")) {
+    report.error(records.first()?.number else 1, "the file has to begin with 0 HEAD")
+  }
+
+  for index, record in records {
+    if is_top(record, "HEAD") and index > 0 {
+      report.error(record.number, "HEAD can only be at the start of the file")
+    }
+
+    if is_top(record, "TRLR") and index < records.size - 1 {
+      report.error(record.number, "TRLR can only be at the end of the file")
+    }
+  }
+
+  if not records.any(record => is_top(record, "TRLR")) {
+    line = outline.nodes.last()?.number else 1
+    report.error(line, "the file has no 0 TRLR at its end, so it may have been cut short")
+  }
+}
+
+// A version that's missing is left to the check of the header's structure.
+fn check_version(outline: Outline, edit report: Report) {
+  head = header(outline) else return
+  format = outline.child(head, "GEDC") else return
+  node = outline.child(format, "VERS") else return
+  version = node.line.payload.utf8_lossy()
+  numbers = version.split('.').map(part => part.bytes.parse_digits(10))
+  if numbers[0] is some(major) and major != 7 {
+    fail OtherFormat {
+      line: node.number,
+      reason: "this is GEDCOM {version}, and only 7.0 can be checked",
+    }
+  }
+
+  if numbers.size is not 2..=3 or numbers.any(number => number is none) {
+    report.error(node.number, "\"{version}\" isn't a version, such as 7.0 or 7.0.14")
+  } else if numbers[1] != 0 {
+    report.warn(node.number, "this is GEDCOM {version}, which is checked as if it were 7.0")
+  }
+}

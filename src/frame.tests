@@ -1,0 +1,35 @@
+import ./gedcom
+import ./helpers { problems, tree }
+
+fn with_version(version: Str) -> Text { "0 HEAD\n1 GEDC\n2 VERS {version}\n0 TRLR\n" }
+
+test "a file has one header, first, and one trailer, last" {
+  expect problems("") == [
+    "1: error: the file has to begin with 0 HEAD",
+    "1: error: the file has no 0 TRLR at its end, so it may have been cut short",
+  ]
+  expect problems("0 HEAD\n1 GEDC\n2 VERS 7.0\n")
+    == ["3: error: the file has no 0 TRLR at its end, so it may have been cut short"]
+  expect problems(tree("0 TRLR")) == ["4: error: TRLR can only be at the end of the file"]
+  expect problems(tree("0 HEAD\n1 GEDC\n2 VERS 7.0"))
+    == ["4: error: HEAD can only be at the start of the file"]
+}
+
+test "the version is 7.0" {
+  expect problems(with_version(each("7.0", "7.0.14"))) == []
+  expect problems(with_version("7.1"))
+    == ["3: warning: this is GEDCOM 7.1, which is checked as if it were 7.0"]
+  version = each("7", "7.x", "7.0.1.2", "seven")
+  expect problems(with_version(version))
+    == ["3: error: \"{version}\" isn't a version, such as 7.0 or 7.0.14"]
+}
+
+test "another format gets one error, and no copy" {
+  older = with_version("5.5.1") + "oops\n"
+  expect problems(older) == ["3: error: this is GEDCOM 5.5.1, and only 7.0 can be checked"]
+  expect gedcom.process(older).clean_copy is none
+
+  wide: List<u8> = [0xFF, 0xFE, '0', 0, ' ', 0]
+  expect problems(wide) == ["1: error: this file is UTF-16, and GEDCOM 7 is always UTF-8"]
+  expect gedcom.process(wide).clean_copy is none
+}

@@ -1,0 +1,88 @@
+// Nests lines into structures by their levels. The structures are in one flat list, in the file's
+// order, so no check has to recurse, however deep a file goes.
+import ./lines { Entry, Line }
+import ./report { Report }
+
+pub type Id = index of Outline.nodes
+
+// A structure. Its CONT lines are part of its payload, so they aren't among its children.
+pub data Node {
+  number: Int,
+  line: Line,
+  parent: Id?,
+  children: List<Id> = [],
+  is_continued: Bool = false,
+  is_damaged: Bool = false,  // A line that may have been a child of this one couldn't be placed.
+}
+
+pub type Outline { pub readonly nodes: List<Node> }
+
+// After a bad line, this goes on at the first line whose parent is known. The lines between are
+// left out, so that they aren't judged as children of some other line.
+pub fn build(entries: [Entry], edit report: Report) -> Outline {
+  var outline = Outline { nodes: [] }
+  var path = List<Id>()  // The structure that's open at each level.
+  var is_skipping = false
+  for entry in entries {
+    match entry.content {
+      :unreadable(_, level) => {
+        // A line with no level is most often text that was wrapped, so it closes nothing.
+        if level is some(known) {
+          path.truncate(min(known, path.size))
+          is_skipping = true
+        }
+
+        outline.mark_damaged(path.last())
+      }
+      :line(line) if line.level > path.size => {
+        if not is_skipping {
+          report.error(
+            entry.number,
+            "level {line.level} isn't under a structure of level {line.level - 1}",
+          )
+          outline.mark_damaged(path.last())
+        }
+
+        is_skipping = true
+      }
+      :line(line) => {
+        is_skipping = false
+        path.truncate(line.level)
+        if line.tag == "CONT" {
+          outline.continue_payload(path.last(), entry.number, line, edit report)
+        } else {
+          path.push(outline.add(Node { number: entry.number, line, parent: path.last() }))
+        }
+      }
+    }
+  }
+
+  outline
+}
+
+fn Outline.add(edit self, take node: Node) -> Id {
+  parent = node.parent
+  @nodes.push(node)
+  id = Id.at(@nodes, @nodes.size - 1)
+  if parent is some(above) { @nodes[above].children.push(id) }
+  id
+}
+
+fn Outline.mark_damaged(edit self, id: Id?) {
+  if id is some(open) { @nodes[open].is_damaged = true }
+}
+
+fn Outline.continue_payload(edit self, id: Id?, number: Int, line: Line, edit report: Report) {
+  if line.xref is not none { report.error(number, "CONT can't have an id") }
+  if id is some(continued) and @nodes[continued].children.is_empty() {
+    @nodes[continued].is_continued = true
+  } else {
+    report.error(number, "CONT has to come right after the line that it continues")
+  }
+}
+
+// Returns the first of a structure's children that has this tag.
+pub fn Outline.child(self, node: Node, tag: Str) -> read Node? {
+  id = try node.children.first_where(id => @nodes[id].line.tag == tag)
+  @nodes[id]
+}
