@@ -3,6 +3,7 @@ import ./frame
 import ./lines { Entry }
 import ./outline
 import ./report { Report }
+import ./structures
 
 // A file in another format has no copy.
 pub data Outcome { report: Report, clean_copy: List<u8>? }
@@ -24,6 +25,8 @@ fn check_and_copy(input: [u8]) -> Outcome {
 }
 
 fn check(entries: [Entry], edit report: Report) {
-  tree = outline.build(entries, edit report)
-  frame.check(tree, edit report)
+  nested = outline.build(entries, edit report)
+  frame.check(nested, edit report)
+  tree = structures.classify(nested, edit report)
+  structures.check(tree, edit report)
 }

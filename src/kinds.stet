@@ -20,6 +20,10 @@ pub type Payload =
   | longitude
   | tag_definition
 
+pub fn Payload.may_be_empty(self) -> Bool {
+  self is :nothing | :text | :flag | :date | :date_period | :age
+}
+
 pub type Enumeration =
   | adopter
   | child_status

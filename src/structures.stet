@@ -1,0 +1,103 @@
+// Works out what kind each structure is, and checks that it has the children that its kind allows.
+import ./grammar
+import ./kinds { Kind }
+import ./lines
+import ./outline { Id, Node, Outline }
+import ./report { Report }
+
+// An outline whose tags have been given their meanings. A structure has no kind if it's an
+// unfamiliar extension, is out of place, or is inside one of those.
+pub type Tree { pub readonly outline: Outline, kinds: List<Kind?> }
+
+pub fn Tree.node(self, id: Id) -> read Node { @outline.nodes[id] }
+
+pub fn Tree.kind(self, id: Id) -> Kind? { @kinds[Int(id)] }
+
+pub fn classify(take outline: Outline, edit report: Report) -> Tree {
+  var tree = Tree { outline, kinds: [] }
+  for node in tree.outline.nodes {
+    // A parent comes before its children, so its kind is known by now.
+    tree.kinds.push(tree.standard_kind(node, edit report))
+  }
+
+  tree
+}
+
+fn Tree.standard_kind(self, node: Node, edit report: Report) -> Kind? {
+  tag = node.line.tag
+  if not lines.is_standard_tag(tag) { return none }
+
+  // Inside an extension, a standard tag means whatever the extension says that it does.
+  parent: Kind? = if node.parent is some(id) { try @kind(id) } else { none }
+  kind = grammar.kind_of(tag, parent)
+  if kind is none {
+    hint = if tag == "CONC" { ": GEDCOM 7 has no CONC, so join it to the line above" } else { "" }
+    report.error(node.number, "{tag} isn't allowed {@place(node)}{hint}")
+  }
+
+  kind
+}
+
+pub fn Tree.place(self, node: Node) -> Text {
+  if node.parent is some(id) { "under {@node(id).line.tag}" } else { "at level 0" }
+}
+
+pub fn check(tree: Tree, edit report: Report) {
+  for id: Id, node in tree.outline.nodes {
+    kind = tree.kind(id) else continue
+    check_repeats(tree, node, kind, edit report)
+
+    // What seems to be missing may be on a line that couldn't be read.
+    if not node.is_damaged { check_missing(tree, node, kind, edit report) }
+  }
+}
+
+fn check_repeats(tree: Tree, node: Node, kind: Kind, edit report: Report) {
+  shape = grammar.shape(kind)
+  var seen = List<Kind>()
+  for id in node.children {
+    child = tree.kind(id) else continue
+    is_single =
+      shape.optional.has(child) or (shape.required.has(child) and not shape.repeated.has(child))
+    if not is_single { continue }
+    if not seen.has(child) {
+      seen.push(child)
+      continue
+    }
+
+    number = tree.node(id).number
+    message = "{node.line.tag} has more than one {child.standard_tag()}"
+    if child is :fam_husb | :fam_wife | :husb | :wife {
+      // Some programs write a same-sex couple this way, and no kind of family is an error.
+      report.warn(
+        number,
+        "{message}, so other programs may drop one: HUSB and WIFE each fit a partner of any sex",
+      )
+    } else {
+      report.error(number, message)
+    }
+  }
+}
+
+fn check_missing(tree: Tree, node: Node, kind: Kind, edit report: Report) {
+  tag = node.line.tag
+  required = grammar.shape(kind).required
+  for child in required {
+    if not tree.has_child(node, child) {
+      report.error(node.number, "{tag} needs {child.standard_tag()} under it")
+    }
+  }
+
+  if kind is :note_tran and not tree.has_child(node, :mime) and not tree.has_child(node, :lang) {
+    report.error(node.number, "{tag} needs MIME or LANG under it")
+  }
+
+  is_empty = node.line.payload.is_empty() and node.children.is_empty() and not node.is_continued
+  if is_empty and required.is_empty() and kind.payload.may_be_empty() and kind is not :trlr {
+    report.warn(node.number, "{tag} has no value and nothing under it, so it says nothing")
+  }
+}
+
+fn Tree.has_child(self, node: Node, kind: Kind) -> Bool {
+  node.children.any(id => @kind(id) == kind)
+}
