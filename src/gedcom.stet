@@ -2,6 +2,7 @@
 import ./frame
 import ./lines { Entry }
 import ./outline
+import ./records
 import ./report { Report }
 import ./structures
 
@@ -29,4 +30,6 @@ fn check(entries: [Entry], edit report: Report) {
   frame.check(nested, edit report)
   tree = structures.classify(nested, edit report)
   structures.check(tree, edit report)
+  index = records.index(tree, edit report)
+  index.check_pointers(tree, edit report)
 }

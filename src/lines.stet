@@ -9,6 +9,18 @@ const indentation = ascii_set(" \t")
 // The payload is kept as it was written, with its escapes, even if it isn't UTF-8.
 pub data Line { level: Size, xref: Str?, tag: Str, payload: [u8] }
 
+// A misspelled pointer still counts as one, so that its link isn't reported as missing too.
+pub fn Line.pointer(self) -> Str? {
+  text = try @payload.trim_end().utf8()
+  is_pointer = text.size > 2
+    and text.starts_with("@")
+    and text.ends_with("@")
+    and text.count("@") == 2
+    and not text.has(' ')
+    and @tag != "CONT"
+  if is_pointer { text } else { none }
+}
+
 pub type Content = line(Line) | unreadable(bytes: [u8], level: Size?)
 
 // A line of the file that isn't blank.
@@ -106,7 +118,7 @@ pub fn is_extension_tag(tag: Str) -> Bool {
   tag.strip_prefix("_") is some(name) and is_tag_chars(name)
 }
 
-pub fn is_xref(text: [u8]) -> Bool {
+fn is_xref(text: [u8]) -> Bool {
   text.strip_prefix("@") is some(rest)
     and rest.strip_suffix("@") is some(name)
     and is_tag_chars(name)
@@ -124,12 +136,25 @@ fn check_spelling(entry: Entry, edit report: Report) {
     report.error(entry.number, "\"{line.tag}\" isn't a tag, which is made of A-Z, 0-9 and _")
   }
 
-  if line.xref is some(xref) and not is_xref(xref) {
-    report.error(entry.number, "\"{xref}\" isn't an id, which is A-Z, 0-9 and _ between @ signs")
-  }
+  if line.xref is some(xref) { check_xref(xref, entry.number, edit report) }
 
   text = line.payload.utf8() else return report.error(entry.number, "this line isn't UTF-8")
   if text.char_list().first_where(is_banned) is some(char) {
     report.error(entry.number, "the character U+{Int(char).hex(4).upper_ascii()} isn't allowed")
+  }
+
+  if line.pointer() is not none {
+    check_xref(text, entry.number, edit report)
+  } else if text.starts_with("@") and not text.starts_with("@@") {
+    report.error(
+      entry.number,
+      "only a pointer, such as @I1@, can begin with one @: in text, write @@",
+    )
+  }
+}
+
+fn check_xref(xref: Str, number: Int, edit report: Report) {
+  if not is_xref(xref) {
+    report.error(number, "\"{xref}\" isn't an id, which is A-Z, 0-9 and _ between @ signs")
   }
 }

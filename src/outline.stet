@@ -10,6 +10,7 @@ pub data Node {
   number: Int,
   line: Line,
   parent: Id?,
+  record: Id?,  // The structure at level 0 that this one is inside.
   children: List<Id> = [],
   is_continued: Bool = false,
   is_damaged: Bool = false,  // A line that may have been a child of this one couldn't be placed.
@@ -51,7 +52,8 @@ pub fn build(entries: [Entry], edit report: Report) -> Outline {
         if line.tag == "CONT" {
           outline.continue_payload(path.last(), entry.number, line, edit report)
         } else {
-          path.push(outline.add(Node { number: entry.number, line, parent: path.last() }))
+          node = Node { number: entry.number, line, parent: path.last(), record: path.first() }
+          path.push(outline.add(node))
         }
       }
     }
@@ -86,3 +88,5 @@ pub fn Outline.child(self, node: Node, tag: Str) -> read Node? {
   id = try node.children.first_where(id => @nodes[id].line.tag == tag)
   @nodes[id]
 }
+
+pub fn Outline.record_of(self, id: Id) -> Id { @nodes[id].record else id }

@@ -1,0 +1,78 @@
+// Finds records by their ids, and checks that every pointer leads to the right kind of one.
+import ./outline { Id, Node }
+import ./report { Report }
+import ./structures { Tree }
+
+// A pointer to someone or something that isn't in the file, on purpose.
+const void = "@VOID@"
+
+pub type Records { by_xref: Map<Text, Id> }
+
+// If two records share an id, pointers lead to the first.
+pub fn index(tree: Tree, edit report: Report) -> Records {
+  var by_xref = Map<Text, Id>()
+  for id: Id, node in tree.outline.nodes {
+    xref = node.line.xref else continue
+    if node.parent is not none or tree.kind(id) is some(:head | :trlr) {
+      report.error(node.number, "{node.line.tag} has the id {xref}, but only a record can have one")
+    } else if xref == void {
+      report.error(node.number, "{void} can't be a record's id")
+    } else if by_xref.get(xref) is some(first) {
+      report.error(
+        node.number,
+        "{xref} is already the id of the record on line {tree.node(first).number}",
+      )
+    } else {
+      by_xref[xref] = id
+    }
+  }
+
+  Records { by_xref }
+}
+
+// Returns the record that a structure points to, if that's of the kind that it should be.
+pub fn Records.target(self, tree: Tree, id: Id) -> Id? {
+  :pointer(record_tag) = (try tree.kind(id)).payload else return none
+  target = try @by_xref.get(try tree.node(id).line.pointer())
+  kind = try tree.kind(target)
+  if kind.is_record() and kind.standard_tag() == record_tag { target } else { none }
+}
+
+pub fn name(record: Node) -> Text {
+  if record.line.xref is some(xref) { return "{record.line.tag} {xref}" }
+  "the {record.line.tag} on line {record.number}"
+}
+
+pub fn Records.check_pointers(self, tree: Tree, edit report: Report) {
+  for id: Id, node in tree.outline.nodes {
+    if @pointer_problem(tree, id) is some(problem) {
+      report.error(
+        node.number,
+        "{node.line.tag} in {name(tree.node(tree.outline.record_of(id)))} {problem}",
+      )
+    }
+  }
+}
+
+// Even in an unfamiliar extension, a pointer has to lead to a record.
+fn Records.pointer_problem(self, tree: Tree, id: Id) -> Text? {
+  node = tree.node(id)
+  payload = tree.kind(id)?.payload
+  pointer = node.line.pointer() else {
+    some(:pointer(record_tag)) = payload else return none
+    return "has to point to a record of type {record_tag}, or to {void}"
+  }
+
+  if payload is some(expected) and expected is not :pointer(_) {
+    return "can't be a pointer: to begin text with @, write @@"
+  }
+
+  if node.is_continued { return "is a pointer, so it can't have CONT" }
+  if pointer == void { return none }
+  target = @by_xref.get(pointer) else return "points to {pointer}, which isn't in this file"
+  if payload is some(:pointer(record_tag)) and @target(tree, id) is none {
+    return "points to {name(tree.node(target))}, but has to point to a record of type {record_tag}"
+  }
+
+  none
+}
