@@ -1,6 +1,7 @@
 // Checks a file and makes its copy. Nothing from here down uses a port.
 import ./frame
 import ./lines { Entry }
+import ./links
 import ./outline
 import ./records
 import ./report { Report }
@@ -32,4 +33,5 @@ fn check(entries: [Entry], edit report: Report) {
   structures.check(tree, edit report)
   index = records.index(tree, edit report)
   index.check_pointers(tree, edit report)
+  links.check(tree, index, edit report)
 }

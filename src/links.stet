@@ -1,0 +1,85 @@
+// Checks that people and their families point to each other. This never looks at anyone's sex, or
+// at how many partners, parents or families they have.
+import ./kinds { Kind }
+import ./outline { Id }
+import ./records { Records }
+import ./report { Report }
+import ./structures { Tree }
+
+type Role = partner | child
+
+// A person's place in a family, which both records have to state.
+data Tie { person: Id, family: Id, role: Role }
+
+// Where a tie is stated. An event, such as an adoption, can name a family, but that isn't the
+// person's own link to it.
+type Side = person | family | event
+
+data Link { tie: Tie, side: Side, pointer: Id }
+
+fn Side.opposite(self) -> Side {
+  if self is :family { :person } else { :family }
+}
+
+pub fn check(tree: Tree, index: Records, edit report: Report) {
+  for link in one_way(find_links(tree, index)) {
+    number = tree.node(link.pointer).number
+    message = describe(tree, link)
+    if link.side is :event { report.warn(number, message) } else { report.error(number, message) }
+  }
+}
+
+fn one_way(links: [Link]) -> List<Link> {
+  var stated = Set<(Tie, Side)>()
+  for link in links { stated.add((link.tie, link.side)) }
+  links.filter(link => not stated.has((link.tie, link.side.opposite())))
+}
+
+// A pointer that leads nowhere, or to the wrong kind of record, is reported with the pointers.
+fn find_links(tree: Tree, index: Records) -> List<Link> {
+  var links = List<Link>()
+  for id: Id, _ in tree.outline.nodes {
+    if link_at(tree, index, id) is some(link) { links.push(link) }
+  }
+
+  links
+}
+
+fn link_at(tree: Tree, index: Records, pointer: Id) -> Link? {
+  node = tree.node(pointer)
+  record = try node.record
+  (side, role) =
+    try meaning(try tree.kind(record), try tree.kind(try node.parent), try tree.kind(pointer))
+  target = try index.target(tree, pointer)
+  (person, family) = if side is :family { (target, record) } else { (record, target) }
+  Link { tie: Tie { person, family, role }, side, pointer }
+}
+
+table meaning(record: Kind, parent: Kind, pointer: Kind) -> (Side, Role)? {
+  :record_indi | :record_indi                    | :fams                  => (:person, :partner)
+  :record_indi | :record_indi                    | :indi_famc             => (:person, :child)
+  :record_indi | :birt or :chr or :adop or :slgc | :famc or :adop_famc    => (:event, :child)
+  :record_fam  | :record_fam                     | :fam_husb or :fam_wife => (:family, :partner)
+  :record_fam  | :record_fam                     | :chil                  => (:family, :child)
+  _            | _                               | _                      => none
+}
+
+table tags_back(side: Side, role: Role) -> Str {
+  :family | :partner => "FAMS"
+  :family | :child   => "FAMC"
+  _       | :partner => "HUSB or WIFE"
+  _       | :child   => "CHIL"
+}
+
+fn describe(tree: Tree, link: Link) -> Text {
+  (source, target) = if link.side is :family {
+    (link.tie.family, link.tie.person)
+  } else {
+    (link.tie.person, link.tie.family)
+  }
+
+  what = if link.side is :event { "one-way link from an event" } else { "one-way link" }
+  "{what}: {records.name(tree.node(source))} has {tree.node(link.pointer).line.tag} to "
+    + "{records.name(tree.node(target))} (line {tree.node(target).number}), "
+    + "which has no {tags_back(link.side, link.tie.role)} back"
+}

@@ -1,0 +1,157 @@
+import ./helpers { problems, tree }
+
+// The person is on line 4 with a link on line 5, and the family is on line 6 with a link on line 7.
+fn pair(person_line: Str, family_line: Str) -> List<Text> {
+  problems(tree("0 @I1@ INDI\n1 {person_line}\n0 @F1@ FAM\n1 {family_line}"))
+}
+
+test "a link from a person needs one back" {
+  other = each("MARR Y", "HUSB @VOID@", "CHIL @VOID@")
+  expect pair("FAMS @F1@", other) == [
+    "5: error: one-way link: INDI @I1@ has FAMS to FAM @F1@ (line 6), which has no HUSB or WIFE back",
+  ]
+  expect pair("FAMC @F1@", other)
+    == ["5: error: one-way link: INDI @I1@ has FAMC to FAM @F1@ (line 6), which has no CHIL back"]
+}
+
+test "a link from a family needs one back" {
+  (tag, back) = each(("HUSB", "FAMS"), ("WIFE", "FAMS"), ("CHIL", "FAMC"))
+  expect pair("SEX X", "{tag} @I1@") == [
+    "7: error: one-way link: FAM @F1@ has {tag} to INDI @I1@ (line 4), which has no {back} back",
+  ]
+  expect pair("{back} @F1@", "{tag} @I1@") == []
+}
+
+test "a child's link doesn't answer a partner's" { expect pair("FAMS @F1@", "CHIL @I1@").size == 2 }
+
+test "a record with no id is named by its line" {
+  expect problems(tree("0 INDI\n1 FAMC @F1@\n0 @F1@ FAM\n1 MARR Y")) == [
+    "5: error: one-way link: the INDI on line 4 has FAMC to FAM @F1@ (line 6), which has no CHIL back",
+  ]
+}
+
+test "links are still checked after a bad line" {
+  found = problems(tree("0 @I1@ INDI\noops\n4 NAME Ann\n1 FAMC @F1@\n0 @F1@ FAM\n1 MARR Y"))
+  expect found.size == 3 and found[2].starts_with("7: error: one-way link: INDI @I1@")
+}
+
+test "an adoption that its family doesn't list is only a warning" {
+  expect pair("ADOP\n2 FAMC @F1@", "MARR Y") == [
+    "6: warning: one-way link from an event: INDI @I1@ has FAMC to FAM @F1@ (line 7), which has no CHIL back",
+  ]
+}
+
+test "an event doesn't stand in for a child's own link" {
+  expect pair("BIRT\n2 FAMC @F1@", "CHIL @I1@")
+    == ["8: error: one-way link: FAM @F1@ has CHIL to INDI @I1@ (line 4), which has no FAMC back"]
+}
+
+fn couple(sex: Str, first_tag: Str, second_tag: Str) -> List<Text> {
+  problems(
+    tree(
+      "0 @I1@ INDI\n1 SEX {sex}\n1 FAMS @F1@\n0 @I2@ INDI\n1 SEX {sex}\n1 FAMS @F1@\n"
+        + "0 @F1@ FAM\n1 {first_tag} @I1@\n1 {second_tag} @I2@"
+    )
+  )
+}
+
+test "same-sex partners are never an error" {
+  sex = each("M", "F", "X", "U")
+  expect couple(sex, "HUSB", "WIFE") == []
+  tag = each("HUSB", "WIFE")
+  expect couple(sex, tag, tag) == [
+    "12: warning: FAM has more than one {tag}, so other programs may drop one: "
+      + "HUSB and WIFE each fit a partner of any sex",
+  ]
+}
+
+test "a child may have a single parent, an adoptive family and a foster family" {
+  records = """
+    0 @KID@ INDI
+    1 ADOP
+    2 FAMC @F2@
+    3 ADOP HUSB
+    1 FAMC @F1@
+    2 PEDI BIRTH
+    1 FAMC @F2@
+    2 PEDI ADOPTED
+    1 FAMC @F3@
+    2 PEDI FOSTER
+    0 @MUM@ INDI
+    1 FAMS @F1@
+    0 @DAD@ INDI
+    1 FAMS @F2@
+    0 @F1@ FAM
+    1 WIFE @MUM@
+    1 CHIL @KID@
+    0 @F2@ FAM
+    1 HUSB @DAD@
+    1 WIFE @VOID@
+    1 CHIL @KID@
+    0 @F3@ FAM
+    1 CHIL @KID@
+    """
+  expect problems(tree(records)) == []
+}
+
+type Few = Int where 0 <= it <= 2
+
+table Place | in_family: Str | in_person: Str {
+  husband   | "HUSB"         | "FAMS"
+  wife      | "WIFE"         | "FAMS"
+  child     | "CHIL"         | "FAMC"
+}
+
+data Statement { person: Few, family: Few, place: Place, is_by_family: Bool }
+
+// Writes three people and three families. Returns the file's lines, with what each one states.
+fn written(statements: [Statement], sexes: [Bool; 3]) -> List<(Text, Statement?)> {
+  var file = List<(Text, Statement?)>()
+  for n in 0..3 {
+    file.push(("0 @I{n}@ INDI", none))
+    file.push((if sexes[n] { "1 SEX F" } else { "1 SEX M" }, none))
+    for s in statements.filter(s => s.person == n and not s.is_by_family) {
+      file.push(("1 {s.place.in_person} @F{s.family}@", s))
+    }
+
+    file.push(("0 @F{n}@ FAM", none))
+    for s in statements.filter(s => s.family == n and s.is_by_family) {
+      file.push(("1 {s.place.in_family} @I{s.person}@", s))
+    }
+  }
+
+  file
+}
+
+fn errors_in(file: [(Text, Statement?)]) -> List<Text> {
+  problems(tree(file.map(line => line.0).join("\n"))).filter(found => found.contains(": error: "))
+}
+
+test "the errors are exactly the one-way links, each with both records" (
+  statements: [Statement],
+  sexes: [Bool; 3],
+) {
+  file = written(statements, sexes)
+  var errors = errors_in(file)
+  for at, (_, stated) in reverse file {
+    s = stated else continue
+    is_answered = statements.any(other => {
+      other.is_by_family != s.is_by_family
+        and other.person == s.person
+        and other.family == s.family
+        and other.place.in_person == s.place.in_person
+    })
+
+    if is_answered { continue }
+    error = errors.pop() else ""
+    expect error.starts_with("{at + 4}: error: one-way link")
+    expect error.contains("INDI @I{s.person}@") and error.contains("FAM @F{s.family}@")
+  }
+
+  expect errors == []
+}
+
+test "no family whose links go both ways is an error" (statements: [Statement], sexes: [Bool; 3]) {
+  answers = statements.map(s => Statement { ..s, is_by_family: not s.is_by_family })
+  expect errors_in(written(answers + statements, sexes)) == []
+}
