@@ -6,6 +6,7 @@ import ./outline
 import ./records
 import ./report { Report }
 import ./structures
+import ./values
 
 // A file in another format has no copy.
 pub data Outcome { report: Report, clean_copy: List<u8>? }
@@ -31,6 +32,7 @@ fn check(entries: [Entry], edit report: Report) {
   frame.check(nested, edit report)
   tree = structures.classify(nested, edit report)
   structures.check(tree, edit report)
+  values.check(tree, edit report)
   index = records.index(tree, edit report)
   index.check_pointers(tree, edit report)
   links.check(tree, index, edit report)
