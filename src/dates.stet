@@ -1,4 +1,5 @@
 // Judges dates. The copy is made from the text that was written, and never from what's parsed here.
+import ./formats { is_number }
 import ./lines
 
 pub data Invalid { reason: Text }
@@ -49,8 +50,6 @@ fn is_in_order(from: Date?, to: Date?) -> Bool {
   latest = (end.year, end.month else 12, end.day else 31)
   start.calendar != end.calendar or earliest <= latest
 }
-
-pub fn is_number(word: Str) -> Bool { not word.is_empty() and word.bytes.all(c => c.is_digit()) }
 
 fn is_name(word: Str) -> Bool {
   (lines.is_standard_tag(word) or lines.is_extension_tag(word)) and not qualifiers.has(word)

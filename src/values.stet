@@ -1,6 +1,8 @@
 // Checks that each structure's payload is of the type that its kind calls for.
 import ./dates
-import ./kinds { Payload }
+import ./formats
+import ./kinds { Enumeration, Payload }
+import ./lines
 import ./outline { Id, Node }
 import ./report { Report }
 import ./structures { Tree }
@@ -25,8 +27,41 @@ fn check_value(node: Node, text: Str, payload: Payload, edit report: Report) {
     :date => check_date(node, text, :any_date, edit report)
     :exact_date => check_date(node, text, :exact, edit report)
     :date_period => check_date(node, text, :period, edit report)
-    else => {}
+    else => if unmet_need(text, payload) is some(need) {
+      report.error(node.number, "{node.line.tag} can't be \"{text}\": it takes {need}")
+    }
   }
+}
+
+// Says what the payload takes, if this text isn't that.
+fn unmet_need(text: Str, payload: Payload) -> Text? {
+  match payload {
+    :nothing if not text.is_empty() => "no value"
+    :flag if text is not "" | "Y" => "Y or no value"
+    :integer if not formats.is_number(text) => "a whole number"
+    :time if not formats.is_time(text) => "a time such as 14:30 or 14:30:05Z"
+    :age if not formats.is_age(text) => "an age such as 42y, 1y 6m or < 8d"
+    :personal_name if not formats.is_personal_name(text) => "a name such as Ann or Ann /Ng/"
+    :language if not formats.is_language(text) => "a language tag such as en or pt-BR"
+    :media_type if not formats.is_media_type(text) => "a media type such as image/jpeg"
+    :latitude if not formats.is_latitude(text) => "a latitude such as N59.91"
+    :longitude if not formats.is_longitude(text) => "a longitude such as E10.75"
+    :one_of(set) if not is_in(set, text) => "one of {formats.words_of(set).join(", ")}"
+    :list_of(set) if not is_list_of(set, text) => "any of {formats.words_of(set).join(", ")}"
+    else => none
+  }
+}
+
+const words_by_enumeration: List<Set<Text>> =
+  Enumeration.all.map(set => Set.of(formats.words_of(set)))
+
+// An extension may add a value to any enumeration.
+fn is_in(set: Enumeration, word: Str) -> Bool {
+  words_by_enumeration[Int(set)].has(word) or lines.is_extension_tag(word)
+}
+
+fn is_list_of(set: Enumeration, text: Str) -> Bool {
+  text == text.trim() and text.split(',').all(item => is_in(set, item.trim_chars(" ")))
 }
 
 fn check_date(node: Node, text: Str, form: dates.Form, edit report: Report) {
