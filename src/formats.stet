@@ -1,6 +1,7 @@
 // The standard's small value formats, and the words that each enumeration allows.
 import ./grammar
 import ./kinds { Enumeration, Kind }
+import ./lines
 
 pub fn is_number(text: Str) -> Bool { not text.is_empty() and text.bytes.all(c => c.is_digit()) }
 
@@ -51,9 +52,20 @@ const token_marks = ascii_set("!#$%&'*+-.^_`|~")
 // Any parameters, after a semicolon, aren't checked.
 pub fn is_media_type(text: Str) -> Bool {
   names = text.cut(';').0.trim_end().split('/').list()
-  names.size == 2 and names.all(name => {
-    not name.is_empty() and name.bytes.all(c => c.is_letter() or c.is_digit() or token_marks.has(c))
-  })
+  names.size == 2 and names.all(name => is_made_of(name, token_marks))
+}
+
+const uri_marks = ascii_set("-._~:/?#[]@!$&'()*+,;=%")
+
+// Returns the tag and the URI, of which only the characters are checked.
+pub fn tag_definition(text: Str) -> (Str, Str)? {
+  (tag, some(uri)) = text.cut(' ') else return none
+  if lines.is_extension_tag(tag) and is_made_of(uri, uri_marks) { (tag, uri) } else { none }
+}
+
+// Letters and digits are allowed too.
+fn is_made_of(text: Str, marks: AsciiSet) -> Bool {
+  not text.is_empty() and text.bytes.all(c => c.is_letter() or c.is_digit() or marks.has(c))
 }
 
 pub fn is_latitude(text: Str) -> Bool {

@@ -1,4 +1,5 @@
 // Checks a file and makes its copy. Nothing from here down uses a port.
+import ./extensions
 import ./frame
 import ./lines { Entry }
 import ./links
@@ -36,4 +37,5 @@ fn check(entries: [Entry], edit report: Report) {
   index = records.index(tree, edit report)
   index.check_pointers(tree, edit report)
   links.check(tree, index, edit report)
+  extensions.check(tree, edit report)
 }

@@ -4,30 +4,32 @@ import ./kinds { Kind }
 import ./lines
 import ./outline { Id, Node, Outline }
 import ./report { Report }
+import ./schema { Schema }
 
 // An outline whose tags have been given their meanings. A structure has no kind if it's an
 // unfamiliar extension, is out of place, or is inside one of those.
-pub type Tree { pub readonly outline: Outline, kinds: List<Kind?> }
+pub type Tree { pub readonly outline: Outline, pub readonly schema: Schema, kinds: List<Kind?> }
 
 pub fn Tree.node(self, id: Id) -> read Node { @outline.nodes[id] }
 
 pub fn Tree.kind(self, id: Id) -> Kind? { @kinds[Int(id)] }
 
 pub fn classify(take outline: Outline, edit report: Report) -> Tree {
-  var tree = Tree { outline, kinds: [] }
+  declared = schema.read(outline, edit report)
+  var tree = Tree { outline, schema: declared, kinds: [] }
   for node in tree.outline.nodes {
     // A parent comes before its children, so its kind is known by now.
-    tree.kinds.push(tree.standard_kind(node, edit report))
+    tree.kinds.push(tree.find_kind(node, edit report))
   }
 
   tree
 }
 
-fn Tree.standard_kind(self, node: Node, edit report: Report) -> Kind? {
+fn Tree.find_kind(self, node: Node, edit report: Report) -> Kind? {
   tag = node.line.tag
-  if not lines.is_standard_tag(tag) { return none }
+  if not lines.is_standard_tag(tag) { return @schema.kind_of(tag) }
 
-  // Inside an extension, a standard tag means whatever the extension says that it does.
+  // Inside an unfamiliar extension, a standard tag means whatever the extension says that it does.
   parent: Kind? = if node.parent is some(id) { try @kind(id) } else { none }
   kind = grammar.kind_of(tag, parent)
   if kind is none {

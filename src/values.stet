@@ -5,6 +5,7 @@ import ./kinds { Enumeration, Payload }
 import ./lines
 import ./outline { Id, Node }
 import ./report { Report }
+import ./schema { Schema }
 import ./structures { Tree }
 
 pub fn check(tree: Tree, edit report: Report) {
@@ -17,16 +18,16 @@ pub fn check(tree: Tree, edit report: Report) {
     if node.is_continued {
       report.error(node.number, "{node.line.tag} can't be continued with CONT")
     } else {
-      check_value(node, text, kind.payload, edit report)
+      check_value(node, text, kind.payload, tree.schema, edit report)
     }
   }
 }
 
-fn check_value(node: Node, text: Str, payload: Payload, edit report: Report) {
+fn check_value(node: Node, text: Str, payload: Payload, schema: Schema, edit report: Report) {
   match payload {
-    :date => check_date(node, text, :any_date, edit report)
-    :exact_date => check_date(node, text, :exact, edit report)
-    :date_period => check_date(node, text, :period, edit report)
+    :date => check_date(node, text, :any_date, schema, edit report)
+    :exact_date => check_date(node, text, :exact, schema, edit report)
+    :date_period => check_date(node, text, :period, schema, edit report)
     else => if unmet_need(text, payload) is some(need) {
       report.error(node.number, "{node.line.tag} can't be \"{text}\": it takes {need}")
     }
@@ -46,6 +47,7 @@ fn unmet_need(text: Str, payload: Payload) -> Text? {
     :media_type if not formats.is_media_type(text) => "a media type such as image/jpeg"
     :latitude if not formats.is_latitude(text) => "a latitude such as N59.91"
     :longitude if not formats.is_longitude(text) => "a longitude such as E10.75"
+    :tag_definition if formats.tag_definition(text) is none => "an extension tag and a URI"
     :one_of(set) if not is_in(set, text) => "one of {formats.words_of(set).join(", ")}"
     :list_of(set) if not is_list_of(set, text) => "any of {formats.words_of(set).join(", ")}"
     else => none
@@ -64,8 +66,8 @@ fn is_list_of(set: Enumeration, text: Str) -> Bool {
   text == text.trim() and text.split(',').all(item => is_in(set, item.trim_chars(" ")))
 }
 
-fn check_date(node: Node, text: Str, form: dates.Form, edit report: Report) {
-  is_in_order = dates.check(text, form) catch invalid {
+fn check_date(node: Node, text: Str, form: dates.Form, schema: Schema, edit report: Report) {
+  is_in_order = dates.check(schema.standard_date(text), form) catch invalid {
     respelled = text.upper_ascii().words().list().join(" ")
     is_near_miss = not respelled.is_empty() and (dates.check(respelled, form) catch _ { false })
     reason = if is_near_miss { "write {respelled}" } else { invalid.reason }

@@ -1,0 +1,92 @@
+import ./helpers { copy_of, person_problems, problems }
+
+const standard = "https://gedcom.io/terms/v7"
+
+// The declarations start on line 5. If there's one, the person's lines start on line 7.
+fn declaring(declarations: [Str], person: Str) -> Text {
+  tags = declarations.map(declaration => "2 TAG {declaration}\n").join("")
+  "0 HEAD\n1 GEDC\n2 VERS 7.0\n1 SCHMA\n{tags}0 @I1@ INDI\n{person}\n0 TRLR\n"
+}
+
+fn with_x(uri: Str, person: Str) -> List<Text> { problems(declaring(["_X {uri}"], person)) }
+
+test "an unfamiliar extension may hold anything, and stays under its parent" {
+  file = declaring(
+    ["_X https://example.org/x"],
+    "1 BIRT\n2 _X a\n3 DATE last spring\n3 DATE again\n4 WHATEVER\n2 DATE 1900\n1 _X b\n0 @X1@ _X\n1 _X @I1@",
+  )
+  expect problems(file) == []
+  expect copy_of(file) == file.bytes
+}
+
+test "a pointer in an extension has to lead somewhere, but isn't a family link" {
+  expect with_x("urn:x", "1 _X\n2 FAMC @F1@\n0 @F1@ FAM\n1 MARR Y") == []
+  expect with_x("urn:x", "1 _X\n2 FAMC @F1@")
+    == ["8: error: FAMC in INDI @I1@ points to @F1@, which isn't in this file"]
+}
+
+test "an undeclared tag gets one warning for each place that it's in" {
+  expect person_problems("1 _X a\n1 BIRT\n2 _X b\n1 _X c\n1 SEX _Y\n0 _X d") == [
+    "5: warning: _X under INDI isn't declared in the header's SCHMA (and 1 more line)",
+    "7: warning: _X under BIRT isn't declared in the header's SCHMA",
+    "9: warning: _Y in SEX isn't declared in the header's SCHMA",
+    "10: warning: _X at level 0 isn't declared in the header's SCHMA",
+  ]
+  expect person_problems("1 BIRT\n2 DATE FROM _C 1 TO _C 2")
+    == ["6: warning: _C in DATE isn't declared in the header's SCHMA"]
+}
+
+test "a declaration is an extension tag and a URI" {
+  bad = each("_X", "X urn:x", "_x urn:x", "_X two words", "_X  urn:x")
+  expect problems(declaring([bad], "1 SEX F"))
+    == ["5: error: TAG can't be \"{bad}\": it takes an extension tag and a URI"]
+  expect problems(declaring(["_X urn:x", "_X urn:x"], "1 _X a"))
+    == ["6: warning: _X is already declared with this URI"]
+}
+
+test "a standard structure in a new place keeps its rules" {
+  expect with_x("{standard}/DATE", "1 NAME Ann\n2 _X ABT 1900\n3 PHRASE or so") == []
+  expect with_x("{standard}/DATE", "1 NAME Ann\n2 _X 30 FEB 1900\n3 SEX F") == [
+    "8: error: _X can't be \"30 FEB 1900\": that month has no day 30",
+    "9: error: SEX isn't allowed under _X",
+  ]
+}
+
+test "a standard structure in its own place counts as that structure" {
+  alias =
+    "7: warning: _X under INDI stands for the standard FAMS, which more programs would understand"
+  expect with_x("{standard}/FAMS", "1 _X @F1@\n0 @F1@ FAM\n1 WIFE @I1@") == [alias]
+  expect with_x("{standard}/FAMS", "1 _X @F1@\n0 @F1@ FAM\n1 MARR Y") == [
+    "7: error: one-way link: INDI @I1@ has _X to FAM @F1@ (line 8), which has no HUSB or WIFE back",
+    alias,
+  ]
+  expect with_x("{standard}/SEX", "1 _X F\n1 SEX F").has("8: error: INDI has more than one SEX")
+}
+
+test "extensions add values, calendars and months" {
+  expect with_x("urn:x", "1 SEX _X\n1 RESN LOCKED, _X\n1 BIRT\n2 DATE ABT _X 45 SNOW 0 _X") == []
+  expect with_x("{standard}/cal-JULIAN", "1 BIRT\n2 DATE _X 29 FEB 1700") == []
+  expect with_x("{standard}/month-FEB", "1 BIRT\n2 DATE 30 _X 1700")
+    == ["8: error: DATE can't be \"30 _X 1700\": that month has no day 30"]
+  expect with_x("urn:x", "1 BIRT\n2 DATE 1 _X 1700")
+    == ["8: error: DATE can't be \"1 _X 1700\": the GREGORIAN calendar has no month _X"]
+}
+
+test "a tag has to be used as what it's declared to be" {
+  (term, person, use) = each(
+    ("month-JAN", "1 _X a", "a structure"),
+    ("enum-BIRTH", "1 _X a", "a structure"),
+    ("cal-JULIAN", "1 SEX _X", "a value"),
+  )
+  expect with_x("{standard}/{term}", person)
+    == ["7: error: _X is used as {use}, but the header declares it as something else"]
+}
+
+test "a tag's place chooses among its declarations" {
+  both =
+    declaring(["_X {standard}/AGE", "_X {standard}/month-JAN"], "1 _X old\n1 BIRT\n2 DATE _X 1900")
+  expect problems(both)
+    == ["8: error: _X can't be \"old\": it takes an age such as 42y, 1y 6m or < 8d"]
+  expect problems(declaring(["_X {standard}/AGE", "_X urn:x"], "1 _X old"))
+    == ["8: warning: _X under INDI could mean more than one of its declarations"]
+}
