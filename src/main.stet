@@ -1,4 +1,4 @@
-// gedcheck [FILE]
+// gedcheck [FILE] [--out FILE | --check]
 //
 // Reports a GEDCOM 7.0 file's problems on standard error, and prints a clean copy of it.
 import cli
@@ -10,9 +10,13 @@ import ./report { Report }
 // Checks a GEDCOM 7.0 family tree, reports its problems by line, and prints a clean copy.
 data Options {
   file: cli.FileOrDash?,  // the tree, or else standard input
-}
+  out: cli.File?,         // save the copy here, and don't print it
+  check: Bool,            // only report, and make no copy
+} where not (check and out is not none), "--check makes no copy, so it can't go with --out"
 
-Options is cli.Cli { file as "FILE" }
+Options is cli.Cli {
+  file as "FILE", out as "-o --out FILE", check as "-c --check"
+}
 
 fn print_report(file_name: Str, report: Report) {
   name = printf.replace_control_chars(file_name)
@@ -28,8 +32,8 @@ fn main() -> u8 {
 
   outcome = gedcom.process(input)
   print_report(options.file?.text() else "-", outcome.report)
-  if outcome.clean_copy is some(clean_copy) {
-    io.with_stdout(add => add(clean_copy)) catch e {
+  if not options.check and outcome.clean_copy is some(clean_copy) {
+    io.save_or_print(options.out?.path(), add => add(clean_copy)) catch e {
       return io.report(3, "gedcheck: the copy wasn't written: {e}")
     }
   }

@@ -1,5 +1,7 @@
 // These tests run the real main on a simulated machine.
-import server/scenarios { CommandResult, run_command, start_command }
+import server/scenarios {
+  CommandResult, check_all_or_nothing, read_file, run_command, start_command,
+}
 import ./helpers { tree }
 
 fn good() -> Text { tree("0 @I1@ INDI\n1 NAME Ann") }
@@ -44,6 +46,37 @@ test "a missing file or a wrong option makes the exit code 2" with scenarios {
       == CommandResult { exit_code: 2, stderr: "gedcheck: \"x\": no such file or folder\n" }
     expect run_command("--nonsense").exit_code == 2
   })
+}
+
+test "--check only reports" with scenarios {
+  with_tool(() => {
+    expect run_command("--check good.ged")
+      == CommandResult { stderr: "good.ged: 0 errors, 0 warnings\n" }
+    result = run_command("-c bad.ged")
+    expect result.exit_code == 1 and result.stdout == ""
+    expect run_command("--check good.ged --out copy.ged").exit_code == 2
+  })
+}
+
+test "--out saves the copy, or exits with 3" with scenarios {
+  with_tool(() => {
+    expect run_command("good.ged -o copy.ged")
+      == CommandResult { stderr: "good.ged: 0 errors, 0 warnings\n" }
+    expect read_file("copy.ged") == "\u{FEFF}{good()}"
+    expect read_file("good.ged") == good()
+    expect run_command("good.ged -o nowhere/copy.ged").exit_code == 3
+  })
+}
+
+test "a file in another format leaves --out alone" with scenarios {
+  with_tool(() => {
+    expect run_command("-o good.ged", input: good().replace("7.0", "5.5.1")).exit_code == 1
+    expect read_file("good.ged") == good()
+  })
+}
+
+test "whatever fails, a tree that's cleaned in place is the old one or the new one" with scenarios {
+  with_tool(() => check_all_or_nothing("good.ged -o good.ged"))
 }
 
 test "a reader that goes away ends the tool with 141" with scenarios {
