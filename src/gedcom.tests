@@ -1,0 +1,30 @@
+import ./helpers { copy_of, problems }
+
+const sample: [u8] = embed "../test/every_record.ged"
+
+test "a file with every kind of record has no problems, and is its own copy" {
+  expect problems(sample) == []
+  expect copy_of(sample) == sample
+}
+
+test "whichever line is damaged, that line is reported, and nothing is lost" {
+  written = sample.split('\n').list()
+  for at in 0..written.size - 1 {
+    for damage in ["?", "999 "] {
+      var file = List<u8>()
+      for index, line in written[..written.size - 1] {
+        file.extend(concat([if index == at { damage } else { "" }, line, "\n"]))
+      }
+
+      expect problems(file).any(found => found.starts_with("{at + 1}: error: "))
+      expect copy_of(file) == file
+    }
+  }
+}
+
+test "any changed byte leaves a copy that's stable" (position: u16, byte: u8) {
+  var file = copy sample
+  file[Int(position) % file.size] = byte
+  once = process(file).clean_copy else return
+  expect process(once).clean_copy == once
+}

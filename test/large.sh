@@ -1,0 +1,32 @@
+#!/bin/sh
+# Runs the built program on files that are long, wide, deep and full of errors.
+set -e
+
+# Puts standard input between a header and a trailer, in the file that's named.
+tree() {
+  { printf '\357\273\2770 HEAD\n1 GEDC\n2 VERS 7.0\n'; cat; echo '0 TRLR'; } > "$1"
+}
+
+# Each file is laid out cleanly already, so its copy has to be the same.
+expect_summary() {
+  code=0
+  "$PROGRAM" "$1" > out 2> err || code=$?
+  [ "$code $(tail -n 1 err)" = "$2 $1: $3" ] || { echo "exit code $code: $(tail -n 1 err)"; exit 1; }
+  cmp "$1" out
+}
+
+awk 'BEGIN { for (i = 1; i <= 100000; i++) {
+  print "0 @I" i "@ INDI\n1 NAME Ann /Ng/\n1 BIRT\n2 DATE ABT 1900\n1 FAMS @F" i "@\n1 FAMC @F" i - 1 "@"
+  print "0 @F" i "@ FAM\n1 WIFE @I" i "@\n1 CHIL @I" i + 1 "@"
+} }' | tree long.ged
+expect_summary long.ged 1 '2 errors, 0 warnings'  # The two ends of the chain lead nowhere.
+
+awk 'BEGIN {
+  print "0 @F1@ FAM"
+  for (i = 1; i <= 100000; i++) print "1 CHIL @I" i "@"
+  for (i = 1; i <= 100000; i++) print "0 @I" i "@ INDI\n1 SEX U"
+}' | tree wide.ged
+expect_summary wide.ged 1 '100,000 errors, 0 warnings'
+
+awk 'BEGIN { for (i = 0; i < 200000; i++) print i " _X @VOID@" }' | tree deep.ged
+expect_summary deep.ged 0 '0 errors, 2 warnings'
