@@ -27,10 +27,20 @@ pub type Content = line(Line) | unreadable(bytes: [u8], level: Size?)
 pub data Entry { number: Int, content: Content }
 
 pub fn read(input: [u8], edit report: Report) -> List<Entry> {
+  // Every line that isn't blank is kept, in its order.
+  claim result.map(entry => entry.content)
+    == split(input.strip_prefix(byte_order_mark) else input)
+      .filter(bytes => not is_blank(bytes))
+      .map(parse)
+
   var entries = List<Entry>(), blank = List<Int>(), untidy = List<Int>()
-  for index, bytes in split(input.strip_prefix(byte_order_mark) else input) {
+  written = split(input.strip_prefix(byte_order_mark) else input)
+  for index, bytes in written {
+    invariant entries.map(entry => entry.content)
+      == written[..index].filter(done => not is_blank(done)).map(parse)
+
     number = index + 1
-    if bytes.all(byte => indentation.has(byte)) {
+    if is_blank(bytes) {
       blank.push(number)
       continue
     }
@@ -46,6 +56,8 @@ pub fn read(input: [u8], edit report: Report) -> List<Entry> {
   entries
 }
 
+fn is_blank(bytes: [u8]) -> Bool { bytes.all(byte => indentation.has(byte)) }
+
 // A line ends with CR, LF or CR LF.
 fn split(input: [u8]) -> List<[u8]> {
   var lines = List<[u8]>(), rest = input
@@ -60,7 +72,18 @@ fn split(input: [u8]) -> List<[u8]> {
   lines
 }
 
+// The bytes end with this line's tag, and then its whole payload.
+spec fn ends_like(bytes: [u8], line: Line) -> Bool {
+  bytes.ends_with(line.tag.bytes + [' '] + line.payload)
+    or (line.payload.size == 0 and bytes.ends_with(line.tag.bytes))
+}
+
 fn parse(bytes: [u8]) -> Content {
+  claim match result {
+    :line(line) => ends_like(bytes, line)
+    :unreadable(kept, _) => kept == bytes
+  }
+
   (digits, rest) = first_word(bytes[bytes.skip(0, indentation)..])
   number = digits.parse_digits(10) else return :unreadable(bytes, none)
   level = Size.of(number) else return :unreadable(bytes, none)
@@ -69,6 +92,8 @@ fn parse(bytes: [u8]) -> Content {
 }
 
 fn parse_after_level(level: Size, bytes: [u8]) -> Line? {
+  claim if result is some(line) { ends_like(bytes, line) }
+
   (word, rest) = first_word(bytes)
   if word.is_empty() { return none }
   if not word.starts_with("@") {
@@ -88,6 +113,8 @@ fn first_word(bytes: [u8]) -> ([u8], [u8]) {
 
 // Returns the clean copy.
 pub fn print(entries: [Entry]) -> List<u8> {
+  claim result == byte_order_mark.bytes + entries.flat_map(entry => printed(entry.content) + ['\n'])
+
   var output = copy byte_order_mark.bytes
   for entry in entries {
     output.extend(printed(entry.content))
@@ -98,6 +125,11 @@ pub fn print(entries: [Entry]) -> List<u8> {
 }
 
 fn printed(content: Content) -> List<u8> {
+  claim match content {
+    :line(line) => ends_like(result, line)
+    :unreadable(kept, _) => result == kept
+  }
+
   match content {
     :unreadable(bytes, _) => bytes
     :line(line) => {

@@ -29,9 +29,41 @@ pub fn check(tree: Tree, index: Records, edit report: Report) {
   }
 }
 
+// A family answers a person or their event. Only the person's own link answers a family.
+spec fn answers(reply: Link, link: Link) -> Bool {
+  reply.tie == link.tie
+    and if link.side is :family { reply.side is :person } else { reply.side is :family }
+}
+
 fn one_way(links: [Link]) -> List<Link> {
+  claim every link in links {
+    result.has(link) == not links.any(reply => answers(reply, link))
+  }
+
+  claim every link in result { links.has(link) }
+
+  // A tie that both records state is never blamed, whoever else is in the family.
+  claim every by_person in links {
+    every by_family in links {
+      if by_person.side is :person
+          and by_family.side is :family
+          and by_person.tie == by_family.tie {
+        every link in result { link.tie != by_person.tie }
+      }
+    }
+  }
+
   var stated = Set<(Tie, Side)>()
-  for link in links { stated.add((link.tie, link.side)) }
+  for at, link in links {
+    invariant every tie: Tie {
+      every side: Side {
+        stated.has((tie, side)) == links[..at].any(done => done.tie == tie and done.side == side)
+      }
+    }
+
+    stated.add((link.tie, link.side))
+  }
+
   links.filter(link => not stated.has((link.tie, link.side.opposite())))
 }
 
