@@ -3,7 +3,7 @@
 import ./kinds { Kind }
 import ./outline { Id }
 import ./records { Records }
-import ./report { Report }
+import ./report { Finding, Report }
 import ./structures { Tree }
 
 type Role = partner | child
@@ -21,8 +21,24 @@ fn Side.opposite(self) -> Side {
   if self is :family { :person } else { :family }
 }
 
+spec fn is_about(finding: Finding, tree: Tree, link: Link) -> Bool {
+  tree.outline.nodes.get(Int(link.pointer)) is some(node)
+    and finding.line == node.number
+    and (finding.severity is :warning) == (link.side is :event)
+}
+
 pub fn check(tree: Tree, index: Records, edit report: Report) {
-  for link in one_way(find_links(tree, index)) {
+  // Each one-way link gets a finding on its own line, which is an error unless it's an event's.
+  claim every link in one_way(find_links(tree, index)) {
+    report.findings.any(finding => is_about(finding, tree, link))
+  }
+
+  found = one_way(find_links(tree, index))
+  for at, link in found {
+    invariant every done in found[..at] {
+      report.findings.any(finding => is_about(finding, tree, done))
+    }
+
     number = tree.node(link.pointer).number
     message = describe(tree, link)
     if link.side is :event { report.warn(number, message) } else { report.error(number, message) }

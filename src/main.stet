@@ -26,6 +26,16 @@ fn print_report(file_name: Str, report: Report) {
 
 fn main() -> u8 {
   options = cli.read<Options>("gedcheck") catch e { return cli.report(e) }
+  run(options)
+}
+
+fn run(options: Options) -> u8 {
+  claim if result == 0 {
+    any gedcom.process(_) returned checked {
+      every finding in checked.report.findings { finding.severity is :warning }
+    }
+  }
+
   input = io.reader_or_stdin(options.file?.path()).read_all() catch e {
     return io.report(2, "gedcheck: {e}")
   }
