@@ -94,6 +94,15 @@ test "a child may have a single parent, an adoptive family and a foster family" 
   expect problems(tree(records)) == []
 }
 
+test "one adoption into two families is only a warning" {
+  families = "0 @F1@ FAM\n1 CHIL @I1@\n0 @F2@ FAM\n1 CHIL @I1@"
+  person = "0 @I1@ INDI\n1 ADOP\n2 FAMC @F1@\n2 FAMC @F2@\n1 FAMC @F1@\n1 FAMC @F2@"
+  expect problems(tree("{person}\n{families}")) == [
+    "7: warning: ADOP has more than one FAMC, so other programs may drop one: "
+      + "give each family its own event",
+  ]
+}
+
 type Few = Int where 0 <= it <= 2
 
 table Place | in_family: Str | in_person: Str {

@@ -75,6 +75,11 @@ fn check_repeats(tree: Tree, node: Node, kind: Kind, edit report: Report) {
         number,
         "{message}, so other programs may drop one: HUSB and WIFE each fit a partner of any sex",
       )
+    } else if child is :famc | :adop_famc {
+      report.warn(
+        number,
+        "{message}, so other programs may drop one: give each family its own event",
+      )
     } else {
       report.error(number, message)
     }
