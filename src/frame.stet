@@ -31,7 +31,7 @@ pub fn check(outline: Outline, edit report: Report) {
       report.error(record.number, "HEAD can only be at the start of the file")
     }
 
-    if is_top(record, "TRLR") and index < records.size - 1 {
+    if is_top(record, "TRLR") and (index < records.size - 1 or not record.children.is_empty()) {
       report.error(record.number, "TRLR can only be at the end of the file")
     }
   }

@@ -11,6 +11,8 @@ test "a file has one header, first, and one trailer, last" {
   expect problems("0 HEAD\n1 GEDC\n2 VERS 7.0\n")
     == ["3: error: the file has no 0 TRLR at its end, so it may have been cut short"]
   expect problems(tree("0 TRLR")) == ["4: error: TRLR can only be at the end of the file"]
+  expect problems(tree("0 SNOTE Hi") + "1 _X y\n")
+    .has("5: error: TRLR can only be at the end of the file")
   expect problems(tree("0 HEAD\n1 GEDC\n2 VERS 7.0"))
     == ["4: error: HEAD can only be at the start of the file"]
 }
