@@ -33,12 +33,7 @@ pub fn check(tree: Tree, index: Records, edit report: Report) {
     report.findings.any(finding => is_about(finding, tree, link))
   }
 
-  found = one_way(find_links(tree, index))
-  for at, link in found {
-    invariant every done in found[..at] {
-      report.findings.any(finding => is_about(finding, tree, done))
-    }
-
+  for link in one_way(find_links(tree, index)) {
     number = tree.node(link.pointer).number
     message = describe(tree, link)
     if link.side is :event { report.warn(number, message) } else { report.error(number, message) }
