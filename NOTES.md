@@ -3,7 +3,7 @@
 ## Open questions about the spec
 - **Is a copy printed when there are errors?** Yes. It mends layout alone, and keeps each faulty line in its place, since dropping or guessing would lose research. The exit code says whether it's fit to share.
 - **Is a family with two HUSB lines, or two WIFE lines, an error?** The standard allows one of each, whatever the partners' sex, but the spec says that same-sex partners are never an error. So it's a warning, and both links are checked.
-- **Must a family point back to a FAMC under an event, such as an adoption?** The standard doesn't ask for that. The spec wants every one-way link reported, and no adoption treated as an error, so it's a warning.
+- **Must a family point back to a FAMC under an event, such as an adoption?** The standard doesn't ask for that. The spec wants every one-way link reported, and no adoption treated as an error, so it's a warning. So is one event that names several families.
 
 ## Rules that must always hold
 1. Every one-way family link is reported, with both records named, and a two-way link never is.
@@ -12,3 +12,13 @@
 4. The copy loses no line and moves none, so an extension stays under its original parent.
 5. A bad line is reported by its number, and doesn't stop the rest of the file from being checked.
 6. The exit code is 0 only if no error was found.
+
+## Other rules
+- If two records share an id, that's an error, and pointers lead to the first.
+- A pointer that's misspelled, or has spaces after it, is an error, but is still followed.
+- Nothing is reported as a missing child of a structure that has an unreadable line under it. A family link on such a line doesn't count, so its other end is reported as one-way.
+- What's under a misplaced or misspelled tag is treated as it is in an unfamiliar extension.
+- A layout warning is given once for the file, and a warning about an extension tag once for each parent tag, with a count of the other lines.
+- A missing byte-order mark, or a missing line ending at the end of the file, is added with no warning.
+- Years BCE are leap years as if the calendar's rule had always held, so 1 BCE is one.
+- `--out` may name the input, which is then replaced by its copy.
