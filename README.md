@@ -40,7 +40,7 @@ After a bad line, checking goes on. A line with no level is passed over. If a li
 ## What's proved, and what's tested
 Proved:
 - Of the family links that were found, the one-way ones are exactly those that the other record doesn't answer, and each gets a finding on its own line. Finding the links, and naming both records in the message, are only tested.
-- Each line that isn't blank is read in order, and the copy has one line for each line that was read. A line's tag and value are the same bytes that ended it in the file, and an unreadable line is kept whole. Splitting the file into lines, and keeping each line's level and id, are only tested.
+- Each line that isn't blank is read in order, and the copy has one line for each line that was read. A line's tag and value are the same bytes that ended it in the file, and an unreadable line is kept whole. Splitting the file into lines, finding where a line's tag starts, and keeping its level and id are only tested.
 - A run on a file exits with 0 only if its report has no errors.
 
 The rest is only tested. That includes generated families against a plain model, damage to each line of a full sample, a crash while saving, and a tree of 100,000 people, which takes about half a second and 220 MB. The standard's tables were written from memory, and haven't been compared with its text or its sample files.
