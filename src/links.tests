@@ -35,14 +35,16 @@ test "links are still checked after a bad line" {
   expect found.size == 3 and found[2].starts_with("7: error: one-way link: INDI @I1@")
 }
 
-test "an adoption that its family doesn't list is only a warning" {
-  expect pair("ADOP\n2 FAMC @F1@", "MARR Y") == [
+const events: List<Text> = ["BIRT", "CHR", "ADOP", "SLGC"]
+
+test "an event whose family doesn't list the child is only a warning" {
+  expect pair("{each(events)}\n2 FAMC @F1@", "MARR Y") == [
     "6: warning: one-way link from an event: INDI @I1@ has FAMC to FAM @F1@ (line 7), which has no CHIL back",
   ]
 }
 
 test "an event doesn't stand in for a child's own link" {
-  expect pair("BIRT\n2 FAMC @F1@", "CHIL @I1@")
+  expect pair("{each(events)}\n2 FAMC @F1@", "CHIL @I1@")
     == ["8: error: one-way link: FAM @F1@ has CHIL to INDI @I1@ (line 4), which has no FAMC back"]
 }
 
@@ -61,6 +63,14 @@ test "same-sex partners are never an error" {
   tag = each("HUSB", "WIFE")
   expect couple(sex, tag, tag) == [
     "12: warning: FAM has more than one {tag}, so other programs may drop one: "
+      + "HUSB and WIFE each fit a partner of any sex",
+  ]
+}
+
+test "a same-sex couple's ages at an event are only a warning" {
+  (event, tag) = (each("MARR", "DIV", "RESI"), each("HUSB", "WIFE"))
+  expect problems(tree("0 @F1@ FAM\n1 {event}\n2 {tag}\n3 AGE 30y\n2 {tag}\n3 AGE 31y")) == [
+    "8: warning: {event} has more than one {tag}, so other programs may drop one: "
       + "HUSB and WIFE each fit a partner of any sex",
   ]
 }
@@ -94,73 +104,117 @@ test "a child may have a single parent, an adoptive family and a foster family" 
   expect problems(tree(records)) == []
 }
 
-test "one adoption into two families is only a warning" {
+test "one event that names two families is only a warning" {
+  event = each(events)
   families = "0 @F1@ FAM\n1 CHIL @I1@\n0 @F2@ FAM\n1 CHIL @I1@"
-  person = "0 @I1@ INDI\n1 ADOP\n2 FAMC @F1@\n2 FAMC @F2@\n1 FAMC @F1@\n1 FAMC @F2@"
+  person = "0 @I1@ INDI\n1 {event}\n2 FAMC @F1@\n2 FAMC @F2@\n1 FAMC @F1@\n1 FAMC @F2@"
   expect problems(tree("{person}\n{families}")) == [
-    "7: warning: ADOP has more than one FAMC, so other programs may drop one: "
+    "7: warning: {event} has more than one FAMC, so other programs may drop one: "
       + "give each family its own event",
   ]
 }
 
 type Few = Int where 0 <= it <= 2
 
-table Place | in_family: Str | in_person: Str {
-  husband   | "HUSB"         | "FAMS"
-  wife      | "WIFE"         | "FAMS"
-  child     | "CHIL"         | "FAMC"
+// The ways to state a tie. `before` and `after` are the lines around the one that has the pointer.
+table Way  | tag: Str | is_child: Bool | before: Str | after: Str {
+  husband  | "1 HUSB" | false          | ""          | ""
+  wife     | "1 WIFE" | false          | ""          | "2 PHRASE Partner"
+  child    | "1 CHIL" | true           | ""          | ""
+  spouse   | "1 FAMS" | false          | ""          | "2 NOTE Eloped"
+  born     | "1 FAMC" | true           | ""          | ""
+  adopted  | "1 FAMC" | true           | ""          | "2 PEDI ADOPTED"
+  doubted  | "1 FAMC" | true           | ""          | "2 STAT DISPROVEN"
+  birth    | "2 FAMC" | true           | "1 BIRT"    | ""
+  baptism  | "2 FAMC" | true           | "1 CHR"     | ""
+  adoption | "2 FAMC" | true           | "1 ADOP"    | "3 ADOP WIFE"
+  sealing  | "2 FAMC" | true           | "1 SLGC"    | ""
 }
 
-data Statement { person: Few, family: Few, place: Place, is_by_family: Bool }
+fn Way.is_by_family(self) -> Bool { self is :husband | :wife | :child }
+
+fn Way.is_by_event(self) -> Bool { not @before.is_empty() }
+
+data Statement { person: Few, family: Few, way: Way }
+
+table Sex | letter: Str {
+  male    | "M"
+  female  | "F"
+  other   | "X"
+  unknown | "U"
+}
 
 // Writes three people and three families. Returns the file's lines, with what each one states.
-fn written(statements: [Statement], sexes: [Bool; 3]) -> List<(Text, Statement?)> {
+fn written(statements: [Statement], sexes: [Sex; 3]) -> List<(Text, Statement?)> {
   var file = List<(Text, Statement?)>()
   for n in 0..3 {
     file.push(("0 @I{n}@ INDI", none))
-    file.push((if sexes[n] { "1 SEX F" } else { "1 SEX M" }, none))
-    for s in statements.filter(s => s.person == n and not s.is_by_family) {
-      file.push(("1 {s.place.in_person} @F{s.family}@", s))
+    file.push(("1 SEX {sexes[n].letter}", none))
+    for s in statements.filter(s => s.person == n and not s.way.is_by_family()) {
+      file.append(lines_of(s, "@F{s.family}@"))
     }
 
     file.push(("0 @F{n}@ FAM", none))
-    for s in statements.filter(s => s.family == n and s.is_by_family) {
-      file.push(("1 {s.place.in_family} @I{s.person}@", s))
+    for s in statements.filter(s => s.family == n and s.way.is_by_family()) {
+      file.append(lines_of(s, "@I{s.person}@"))
     }
   }
 
   file
 }
 
-fn errors_in(file: [(Text, Statement?)]) -> List<Text> {
-  problems(tree(file.map(line => line.0).join("\n"))).filter(found => found.contains(": error: "))
+fn lines_of(s: Statement, pointer: Str) -> List<(Text, Statement?)> {
+  lines: List<(Text, Statement?)> = [
+    (s.way.before, none),
+    ("{s.way.tag} {pointer}", s),
+    (s.way.after, none),
+  ]
+  lines.filter(line => not line.0.is_empty())
 }
 
-test "the errors are exactly the one-way links, each with both records" (
+// Returns all the errors, and the warnings about links.
+fn blamed_in(file: [(Text, Statement?)]) -> List<Text> {
+  problems(tree(file.map(line => line.0).join("\n")))
+    .filter(found => found.contains(": error: ") or found.contains("one-way"))
+}
+
+test "what's blamed is exactly the one-way links, each with both records" (
   statements: [Statement],
-  sexes: [Bool; 3],
+  sexes: [Sex; 3],
 ) {
   file = written(statements, sexes)
-  var errors = errors_in(file)
+  var blamed = blamed_in(file)
   for at, (_, stated) in reverse file {
     s = stated else continue
     is_answered = statements.any(other => {
-      other.is_by_family != s.is_by_family
+      other.way.is_by_family() != s.way.is_by_family()
+        and not other.way.is_by_event()
         and other.person == s.person
         and other.family == s.family
-        and other.place.in_person == s.place.in_person
+        and other.way.is_child == s.way.is_child
     })
 
     if is_answered { continue }
-    error = errors.pop() else ""
-    expect error.starts_with("{at + 4}: error: one-way link")
-    expect error.contains("INDI @I{s.person}@") and error.contains("FAM @F{s.family}@")
+    found = blamed.pop() else ""
+    severity = if s.way.is_by_event() { "warning" } else { "error" }
+    expect found.starts_with("{at + 4}: {severity}: one-way link")
+    expect found.contains("INDI @I{s.person}@") and found.contains("FAM @F{s.family}@")
   }
 
-  expect errors == []
+  expect blamed == []
 }
 
-test "no family whose links go both ways is an error" (statements: [Statement], sexes: [Bool; 3]) {
-  answers = statements.map(s => Statement { ..s, is_by_family: not s.is_by_family })
-  expect errors_in(written(answers + statements, sexes)) == []
+test "no family whose links go both ways is an error" (statements: [Statement], sexes: [Sex; 3]) {
+  var both_ways = copy statements
+  for s in statements {
+    if not s.way.is_by_family() {
+      both_ways.push(Statement { ..s, way: if s.way.is_child { :child } else { :wife } })
+    }
+
+    if s.way.is_by_family() or s.way.is_by_event() {
+      both_ways.push(Statement { ..s, way: if s.way.is_child { :born } else { :spouse } })
+    }
+  }
+
+  expect blamed_in(written(both_ways, sexes)) == []
 }
