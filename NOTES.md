@@ -4,6 +4,7 @@
 - **Is a copy printed when there are errors?** Yes. It mends layout alone, and keeps each faulty line in its place, since dropping or guessing would lose research. The exit code says whether it's fit to share.
 - **Is a family with two HUSB lines, or two WIFE lines, an error?** The standard allows one of each, whatever the partners' sex, but the spec says that same-sex partners are never an error. So it's a warning, and both links are checked.
 - **Must a family point back to a FAMC under an event, such as an adoption?** The standard doesn't ask for that. The spec wants every one-way link reported, and no adoption treated as an error, so it's a warning. So is one event that names several families.
+- **Is an extension tag that's declared as a family link still one in a new place, such as under BAPM?** Yes, anywhere in a person's or a family's record. It's treated as an event's FAMC is: a warning if the other record doesn't answer it, and never an answer itself.
 
 ## Rules that must always hold
 1. Every one-way family link is reported, with both records named, and a two-way link never is.

@@ -26,7 +26,7 @@ The copy is the same lines in the same order, with a byte-order mark and LF endi
 - **Values:** dates in the Gregorian, Julian, Hebrew and French calendars, times, ages, names, numbers, coordinates and enumerations.
 - **Extensions:** a tag has to be used as what the header's SCHMA declares it to be. One that's declared with the URI of a standard structure, calendar or month follows that one's rules, even as a family link. An unfamiliar one may hold anything, standard tags included, but its pointers have to lead somewhere.
 
-These are only warnings: layout that the copy mends; an empty structure; a range that runs backward; a later 7.x version; an extension tag that's undeclared, ambiguous, declared twice or standing in for a standard tag; two HUSB or two WIFE lines; and an event that names several families, or one that doesn't list the child.
+These are only warnings: layout that the copy mends; an empty structure; a range that runs backward; a later 7.x version; an extension tag that's undeclared, ambiguous, declared twice or standing in for a standard tag; two HUSB or two WIFE lines; an event that names several families, or one that doesn't list the child; and a one-way link that an extension has put in a new place.
 
 After a bad line, checking goes on. A line with no level is passed over. If a line has a level but no tag, or skips a level, the lines under it aren't checked, since their parent isn't known. So mend such lines first, and run it again.
 

@@ -63,6 +63,36 @@ test "a standard structure in its own place counts as that structure" {
   expect with_x("{standard}/SEX", "1 _X F\n1 SEX F").has("8: error: INDI has more than one SEX")
 }
 
+test "a person's link in a new place needs an answer, but isn't one" {
+  (term, back, answer) = each(
+    ("FAMC", "CHIL", "CHIL"),
+    ("ADOP-FAMC", "CHIL", "CHIL"),
+    ("INDI-FAMC", "CHIL", "CHIL"),
+    ("FAMS", "HUSB or WIFE", "WIFE"),
+  )
+  person = "1 BAPM\n2 _X @F1@\n0 @F1@ FAM"
+  expect with_x("{standard}/{term}", "{person}\n1 MARR Y") == [
+    "8: warning: one-way link from an extension: INDI @I1@ has _X to FAM @F1@ (line 9), which has no {back} back",
+  ]
+  found = with_x("{standard}/{term}", "{person}\n1 {answer} @I1@")
+  expect found.size == 1 and found[0].starts_with("10: error: one-way link: FAM @F1@")
+}
+
+test "a family's link in a new place needs an answer, but isn't one" {
+  (term, back) = each(("CHIL", "FAMC"), ("FAM-HUSB", "FAMS"), ("FAM-WIFE", "FAMS"))
+  family = "0 @F1@ FAM\n1 MARR\n2 _X @I1@"
+  expect with_x("{standard}/{term}", "1 SEX F\n{family}") == [
+    "10: warning: one-way link from an extension: FAM @F1@ has _X to INDI @I1@ (line 6), which has no {back} back",
+  ]
+  found = with_x("{standard}/{term}", "1 {back} @F1@\n{family}")
+  expect found.size == 1 and found[0].starts_with("7: error: one-way link: INDI @I1@")
+}
+
+test "a person who's nested in a record can't answer for it" {
+  expect with_x("{standard}/record-INDI", "1 _X\n2 FAMS @F1@\n0 @F1@ FAM\n1 WIFE @I1@")
+    == ["10: error: one-way link: FAM @F1@ has WIFE to INDI @I1@ (line 6), which has no FAMS back"]
+}
+
 test "extensions add values, calendars and months" {
   expect with_x("urn:x", "1 SEX _X\n1 RESN LOCKED, _X\n1 BIRT\n2 DATE ABT _X 45 SNOW 0 _X") == []
   expect with_x("{standard}/cal-JULIAN", "1 BIRT\n2 DATE _X 29 FEB 1700") == []

@@ -11,11 +11,12 @@ type Role = partner | child
 // A person's place in a family, which both records have to state.
 data Tie { person: Id, family: Id, role: Role }
 
-// Where a tie is stated. An event, such as an adoption, can name a family, but that isn't the
-// person's own link to it.
-type Side = person | family | event
+// The record that a tie is stated in.
+type Side = person | family
 
-data Link { tie: Tie, side: Side, pointer: Id }
+// An event, such as an adoption, can name a family, and an extension can put any link in a new
+// place. Neither is the record's own link, so it needs an answer but can't be one.
+data Link { tie: Tie, side: Side, is_own: Bool, pointer: Id }
 
 fn Side.opposite(self) -> Side {
   if self is :family { :person } else { :family }
@@ -24,11 +25,11 @@ fn Side.opposite(self) -> Side {
 spec fn is_about(finding: Finding, tree: Tree, link: Link) -> Bool {
   tree.outline.nodes.get(Int(link.pointer)) is some(node)
     and finding.line == node.number
-    and (finding.severity is :warning) == (link.side is :event)
+    and (finding.severity is :error) == link.is_own
 }
 
 pub fn check(tree: Tree, index: Records, edit report: Report) {
-  // Each one-way link gets a finding on its own line, which is an error unless it's an event's.
+  // Each one-way link gets a finding on its own line, which is an error if it's a record's own.
   claim every link in one_way(find_links(tree, index)) {
     report.findings.any(finding => is_about(finding, tree, link))
   }
@@ -36,14 +37,12 @@ pub fn check(tree: Tree, index: Records, edit report: Report) {
   for link in one_way(find_links(tree, index)) {
     number = tree.node(link.pointer).number
     message = describe(tree, link)
-    if link.side is :event { report.warn(number, message) } else { report.error(number, message) }
+    if link.is_own { report.error(number, message) } else { report.warn(number, message) }
   }
 }
 
-// A family answers a person or their event. Only the person's own link answers a family.
 spec fn answers(reply: Link, link: Link) -> Bool {
-  reply.tie == link.tie
-    and if link.side is :family { reply.side is :person } else { reply.side is :family }
+  reply.is_own and reply.tie == link.tie and reply.side != link.side
 }
 
 fn one_way(links: [Link]) -> List<Link> {
@@ -58,6 +57,8 @@ fn one_way(links: [Link]) -> List<Link> {
     every by_family in links {
       if by_person.side is :person
           and by_family.side is :family
+          and by_person.is_own
+          and by_family.is_own
           and by_person.tie == by_family.tie {
         every link in result { link.tie != by_person.tie }
       }
@@ -68,11 +69,12 @@ fn one_way(links: [Link]) -> List<Link> {
   for at, link in links {
     invariant every tie: Tie {
       every side: Side {
-        stated.has((tie, side)) == links[..at].any(done => done.tie == tie and done.side == side)
+        stated.has((tie, side))
+          == links[..at].any(done => done.is_own and done.tie == tie and done.side == side)
       }
     }
 
-    stated.add((link.tie, link.side))
+    if link.is_own { stated.add((link.tie, link.side)) }
   }
 
   links.filter(link => not stated.has((link.tie, link.side.opposite())))
@@ -91,27 +93,27 @@ fn find_links(tree: Tree, index: Records) -> List<Link> {
 fn link_at(tree: Tree, index: Records, pointer: Id) -> Link? {
   node = tree.node(pointer)
   record = try node.record
-  (side, role) =
-    try meaning(try tree.kind(record), try tree.kind(try node.parent), try tree.kind(pointer))
+  kind = try tree.kind(pointer)
+  (side, role) = try meaning(try tree.kind(record), kind)
   target = try index.target(tree, pointer)
   (person, family) = if side is :family { (target, record) } else { (record, target) }
-  Link { tie: Tie { person, family, role }, side, pointer }
+  is_own = node.parent == record and kind is not :famc | :adop_famc
+  Link { tie: Tie { person, family, role }, side, is_own, pointer }
 }
 
-table meaning(record: Kind, parent: Kind, pointer: Kind) -> (Side, Role)? {
-  :record_indi | :record_indi                    | :fams                  => (:person, :partner)
-  :record_indi | :record_indi                    | :indi_famc             => (:person, :child)
-  :record_indi | :birt or :chr or :adop or :slgc | :famc or :adop_famc    => (:event, :child)
-  :record_fam  | :record_fam                     | :fam_husb or :fam_wife => (:family, :partner)
-  :record_fam  | :record_fam                     | :chil                  => (:family, :child)
-  _            | _                               | _                      => none
+table meaning(record: Kind, pointer: Kind) -> (Side, Role)? {
+  :record_indi | :fams                             => (:person, :partner)
+  :record_indi | :indi_famc or :famc or :adop_famc => (:person, :child)
+  :record_fam  | :fam_husb or :fam_wife            => (:family, :partner)
+  :record_fam  | :chil                             => (:family, :child)
+  _            | _                                 => none
 }
 
 table tags_back(side: Side, role: Role) -> Str {
   :family | :partner => "FAMS"
   :family | :child   => "FAMC"
-  _       | :partner => "HUSB or WIFE"
-  _       | :child   => "CHIL"
+  :person | :partner => "HUSB or WIFE"
+  :person | :child   => "CHIL"
 }
 
 fn describe(tree: Tree, link: Link) -> Text {
@@ -121,8 +123,12 @@ fn describe(tree: Tree, link: Link) -> Text {
     (link.tie.person, link.tie.family)
   }
 
-  what = if link.side is :event { "one-way link from an event" } else { "one-way link" }
-  "{what}: {records.name(tree.node(source))} has {tree.node(link.pointer).line.tag} to "
+  tag = tree.node(link.pointer).line.tag
+  "one-way link{origin(link, tag)}: {records.name(tree.node(source))} has {tag} to "
     + "{records.name(tree.node(target))} (line {tree.node(target).number}), "
     + "which has no {tags_back(link.side, link.tie.role)} back"
+}
+
+fn origin(link: Link, tag: Str) -> Str {
+  if link.is_own { "" } else if tag == "FAMC" { " from an event" } else { " from an extension" }
 }
