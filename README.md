@@ -17,7 +17,7 @@ The first of those reports:
 The exit code is 0 if there are no errors, 1 if there are, 2 for a wrong option or a file that can't be read, and 3 if the copy can't be saved.
 
 ## The copy
-The copy is the same lines in the same order, with a byte-order mark and LF endings, and without blank lines, indentation or stray spaces before a value. No value is ever changed, so `ABT 1920` stays `ABT 1920`. **Errors aren't mended or dropped:** they're still in the copy, so share it once the exit code is 0. A file in UTF-16, or whose header names another major version such as 5.5.1, gets one error and no copy.
+The copy is the same lines in the same order, with a byte-order mark and LF endings, and without blank lines, indentation, a level's leading zeros or extra spaces before an id or a tag. No value is ever changed, so `ABT 1920` stays `ABT 1920`. A value begins one space after its tag, so `1 SEX  M` keeps both spaces, and is an error. **Errors aren't mended or dropped:** they're still in the copy, so share it once the exit code is 0. A file in UTF-16, or whose header names another major version such as 5.5.1, gets one error and no copy.
 
 ## What's checked
 - **Lines:** levels, tags, ids, `@@`, CONT, UTF-8 and banned characters.

@@ -1,6 +1,7 @@
 // Reads a file's lines, and prints them again. Nothing here knows what a tag means, so the copy
 // can't depend on whether a value was understood.
 import ./report { Report }
+import ./syntax { Fields }
 
 const byte_order_mark = "\u{FEFF}"
 const line_ends = ascii_set("\r\n")
@@ -72,17 +73,29 @@ fn split(input: [u8]) -> List<[u8]> {
   lines
 }
 
-// The bytes end with this line's tag, and then its whole payload.
-spec fn ends_like(bytes: [u8], line: Line) -> Bool {
-  bytes.ends_with(line.tag.bytes + [' '] + line.payload)
-    or (line.payload.size == 0 and bytes.ends_with(line.tag.bytes))
+pub spec fn Line.fields(self) -> Fields {
+  xref: List<u8>? = if @xref is some(id) { id.bytes } else { none }
+  Fields { level: @level, xref, tag: @tag.bytes, payload: @payload }
+}
+
+// The content has this line's level, id, tag and payload, or else all its bytes if it has no
+// fields.
+pub spec fn Content.is_read_from(self, bytes: [u8]) -> Bool {
+  match self {
+    :line(line) => syntax.fields_of(bytes) == line.fields()
+    :unreadable(kept, _) => syntax.fields_of(bytes) is none and kept == bytes
+  }
+}
+
+spec fn Content.written(self) -> [u8] {
+  match self {
+    :line(line) => syntax.written(line.fields())
+    :unreadable(kept, _) => kept
+  }
 }
 
 fn parse(bytes: [u8]) -> Content {
-  claim match result {
-    :line(line) => ends_like(bytes, line)
-    :unreadable(kept, _) => kept == bytes
-  }
+  claim result.is_read_from(bytes)
 
   (digits, rest) = first_word(bytes[bytes.skip(0, indentation)..])
   number = digits.parse_digits(10) else return :unreadable(bytes, none)
@@ -92,8 +105,6 @@ fn parse(bytes: [u8]) -> Content {
 }
 
 fn parse_after_level(level: Size, bytes: [u8]) -> Line? {
-  claim if result is some(line) { ends_like(bytes, line) }
-
   (word, rest) = first_word(bytes)
   if word.is_empty() { return none }
   if not word.starts_with("@") {
@@ -125,10 +136,7 @@ pub fn print(entries: [Entry]) -> List<u8> {
 }
 
 fn printed(content: Content) -> List<u8> {
-  claim match content {
-    :line(line) => ends_like(result, line)
-    :unreadable(kept, _) => result == kept
-  }
+  claim result == content.written()
 
   match content {
     :unreadable(bytes, _) => bytes

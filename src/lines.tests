@@ -23,6 +23,12 @@ test "a payload keeps its spaces and escapes" {
   expect copy_of(file) == file.bytes
 }
 
+test "spaces before a value are part of it, even where that makes it wrong" {
+  file = tree("0 @I1@ INDI\n1 SEX  M")
+  expect problems(file) == ["5: error: SEX can't be \" M\": it takes one of M, F, X, U"]
+  expect copy_of(file) == file.bytes
+}
+
 test "an unreadable line is reported, and copied as it is" {
   line = each("  and so on", "1NAME Ann", "1", "1 @I2@", "-1 SEX F", "99999999999999999999 SEX F")
   file = tree("0 @I1@ INDI\n1 SEX F\n{line}")
