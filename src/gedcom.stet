@@ -7,12 +7,15 @@ import ./outline
 import ./records
 import ./report { Report }
 import ./structures
+import ./syntax
 import ./values
 
 // A file in another format has no copy.
 pub data Outcome { report: Report, clean_copy: List<u8>? }
 
 pub fn process(input: [u8]) -> Outcome {
+  claim if result.clean_copy is some(clean_copy) { clean_copy == syntax.clean_copy(input) }
+
   check_and_copy(input) catch other {
     var report = Report.new()
     report.error(other.line, other.reason)
@@ -21,9 +24,20 @@ pub fn process(input: [u8]) -> Outcome {
 }
 
 fn check_and_copy(input: [u8]) -> Outcome {
+  claim if succeeds {
+    result.clean_copy is some(clean_copy) and clean_copy == syntax.clean_copy(input)
+  }
+
   frame.check_encoding(input)
   var report = Report.new()
   entries = lines.read(input, edit report)
+  proof flat_map_same(
+    entries,
+    entry => entry.content.written() + ['\n'],
+    syntax.filled_lines(input),
+    line => syntax.tidied(line) + ['\n'],
+  )
+
   check(entries, edit report)
   Outcome { report, clean_copy: lines.print(entries) }
 }

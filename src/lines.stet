@@ -27,18 +27,24 @@ pub type Content = line(Line) | unreadable(bytes: [u8], level: Size?)
 // A line of the file that isn't blank.
 pub data Entry { number: Int, content: Content }
 
+// There's an entry for each line that isn't blank, in order, with that line's number.
+pub spec fn are_entries_of(entries: [Entry], lines: [List<u8>]) -> Bool {
+  numbers = range_list(1, lines.size + 1).filter(number => not syntax.is_blank(lines[number - 1]))
+  entries.map(entry => entry.number) == numbers and every entry in entries {
+    lines.get(entry.number - 1) is some(bytes) and entry.content.is_read_from(bytes)
+  }
+}
+
 pub fn read(input: [u8], edit report: Report) -> List<Entry> {
-  // Every line that isn't blank is kept, in its order.
-  claim result.map(entry => entry.content)
-    == split(input.strip_prefix(byte_order_mark) else input)
-      .filter(bytes => not is_blank(bytes))
-      .map(parse)
+  claim are_entries_of(result, syntax.lines_of(input))
+  claim result.map(entry => entry.content.written())
+    == syntax.filled_lines(input).map(syntax.tidied)
 
   var entries = List<Entry>(), blank = List<Int>(), untidy = List<Int>()
   written = split(input.strip_prefix(byte_order_mark) else input)
   for index, bytes in written {
-    invariant entries.map(entry => entry.content)
-      == written[..index].filter(done => not is_blank(done)).map(parse)
+    invariant entries.map(entry => entry.content.written())
+      == written[..index].filter(done => not syntax.is_blank(done)).map(syntax.tidied)
 
     number = index + 1
     if is_blank(bytes) {
@@ -59,10 +65,13 @@ pub fn read(input: [u8], edit report: Report) -> List<Entry> {
 
 fn is_blank(bytes: [u8]) -> Bool { bytes.all(byte => indentation.has(byte)) }
 
-// A line ends with CR, LF or CR LF.
 fn split(input: [u8]) -> List<[u8]> {
+  claim result == syntax.split(input)
+
   var lines = List<[u8]>(), rest = input
   while not rest.is_empty() {
+    invariant lines + syntax.split(rest) == syntax.split(input)
+
     end = rest.find_in(line_ends) else rest.size
     lines.push(rest[..end])
     rest = rest[end..]
@@ -87,7 +96,7 @@ pub spec fn Content.is_read_from(self, bytes: [u8]) -> Bool {
   }
 }
 
-spec fn Content.written(self) -> [u8] {
+pub spec fn Content.written(self) -> [u8] {
   match self {
     :line(line) => syntax.written(line.fields())
     :unreadable(kept, _) => kept
@@ -124,7 +133,8 @@ fn first_word(bytes: [u8]) -> ([u8], [u8]) {
 
 // Returns the clean copy.
 pub fn print(entries: [Entry]) -> List<u8> {
-  claim result == byte_order_mark.bytes + entries.flat_map(entry => printed(entry.content) + ['\n'])
+  claim result
+    == byte_order_mark.bytes + entries.flat_map(entry => entry.content.written() + ['\n'])
 
   var output = copy byte_order_mark.bytes
   for entry in entries {

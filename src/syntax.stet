@@ -3,7 +3,35 @@
 
 pub spec data Fields { level: Int, xref: List<u8>?, tag: List<u8>, payload: List<u8> }
 
+const mark: [u8; 3] = [0xEF, 0xBB, 0xBF]
 const blanks = ascii_set(" \t")
+const line_ends = ascii_set("\r\n")
+
+spec fn is_one_line(bytes: [u8]) -> Bool {
+  every byte in bytes { not line_ends.has(byte) }
+}
+
+// A line ends with CR LF, CR or LF, or with the file.
+pub spec fn split(bytes: [u8]) -> List<List<u8>> {
+  decreases bytes.size
+  claim every line in result { is_one_line(line) }
+
+  if bytes.size == 0 { return [] }
+  end = bytes.find_in(line_ends) else return [bytes]
+  is_pair = bytes[end] == '\r' and bytes.get(end + 1) == '\n'
+  [bytes[..end]] + split(bytes[end + if is_pair { 2 } else { 1 }..])
+}
+
+// The first of these is line 1.
+pub spec fn lines_of(file: [u8]) -> List<List<u8>> { split(file.strip_prefix(mark) else file) }
+
+pub spec fn is_blank(line: [u8]) -> Bool {
+  every byte in line { blanks.has(byte) }
+}
+
+pub spec fn filled_lines(file: [u8]) -> List<List<u8>> {
+  lines_of(file).filter(line => not is_blank(line))
+}
 
 spec fn first_word(bytes: [u8]) -> [u8] { bytes[bytes.skip(0, " ")..].cut(' ').0 }
 
@@ -48,6 +76,66 @@ pub spec fn written(fields: Fields) -> [u8] {
     + [' ']
     + fields.tag
     + (if fields.payload.size > 0 { [' '] + fields.payload } else { [] })
+}
+
+pub spec fn tidied(line: [u8]) -> [u8] {
+  if fields_of(line) is some(fields) { written(fields) } else { line }
+}
+
+pub spec fn clean_copy(file: [u8]) -> [u8] {
+  mark + filled_lines(file).flat_map(line => tidied(line) + ['\n'])
+}
+
+// Whoever reads the copy finds the file's lines, in order, and each has the same level, id, tag and
+// payload. So nothing gets another parent. A line that can't be read has the same bytes.
+pub proof fn copy_says_the_same(file: [u8]) {
+  claim lines_of(clean_copy(file)).size == filled_lines(file).size
+  claim every at, line in filled_lines(file) {
+    copied = lines_of(clean_copy(file))[at]
+    fields_of(copied) == fields_of(line) and (fields_of(line) is not none or copied == line)
+  }
+
+  kept = filled_lines(file)
+  prove every line in kept { is_one_line(tidied(line)) } by { stays_one_line(line) }
+  prove every line in kept { fields_of(tidied(line)) == fields_of(line) } by {
+    if fields_of(line) is some(fields) { reads_back(fields) }
+  }
+
+  flat_map_same(kept, line => tidied(line) + ['\n'], kept.map(tidied), line => line + ['\n'])
+  splits_back(kept.map(tidied))
+  prove lines_of(clean_copy(file)) == kept.map(tidied)
+}
+
+proof fn stays_one_line(line: [u8]) {
+  require is_one_line(line)
+  claim is_one_line(tidied(line))
+
+  text = line[line.skip(0, blanks)..]
+  words_stay_one_line(text)
+  words_stay_one_line(after_word(text))
+  words_stay_one_line(after_word(after_word(text)))
+  if fields_of(line) is some(fields) { number_reads_back(fields.level, 0) }
+}
+
+proof fn words_stay_one_line(bytes: [u8]) {
+  require is_one_line(bytes)
+  claim is_one_line(first_word(bytes)) and is_one_line(after_word(bytes))
+}
+
+proof fn splits_back(lines: [List<u8>]) {
+  require every line in lines { is_one_line(line) }
+  decreases lines.size
+  claim split(lines.flat_map(line => line + ['\n'])) == lines
+
+  if lines.first() is some(first) {
+    rest = lines[1..].flat_map(line => line + ['\n'])
+    splits_back(lines[1..])
+    flat_map_join([first], lines[1..], line => line + ['\n'])
+    prove lines == [first] + lines[1..]
+    prove lines.flat_map(line => line + ['\n']) == first + ['\n'] + rest
+    prove (first + ['\n'] + rest).find_in(line_ends) == first.size
+    prove split(first + ['\n'] + rest) == [first] + split(rest)
+  }
 }
 
 // Whatever a payload holds, as `ABT 1900` does a space, no part of it is taken for anything else.
