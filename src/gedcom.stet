@@ -43,6 +43,8 @@ fn check_and_copy(input: [u8]) -> Outcome {
 }
 
 fn check(entries: [Entry], edit report: Report) {
+  proved require lines.are_in_order(entries)
+
   nested = outline.build(entries, edit report)
   frame.check(nested, edit report)
   tree = structures.classify(nested, edit report)

@@ -35,8 +35,15 @@ pub spec fn are_entries_of(entries: [Entry], lines: [List<u8>]) -> Bool {
   }
 }
 
+pub spec fn are_in_order(entries: [Entry]) -> Bool {
+  every later in 0..entries.size {
+    every earlier in 0..later { entries[earlier].number < entries[later].number }
+  }
+}
+
 pub fn read(input: [u8], edit report: Report) -> List<Entry> {
   claim are_entries_of(result, syntax.lines_of(input))
+  claim are_in_order(result)
   claim result.map(entry => entry.content.written())
     == syntax.filled_lines(input).map(syntax.tidied)
 
@@ -92,7 +99,8 @@ pub spec fn Line.fields(self) -> Fields {
 pub spec fn Content.is_read_from(self, bytes: [u8]) -> Bool {
   match self {
     :line(line) => syntax.fields_of(bytes) == line.fields()
-    :unreadable(kept, _) => syntax.fields_of(bytes) is none and kept == bytes
+    :unreadable(kept, level) =>
+      syntax.fields_of(bytes) is none and kept == bytes and level == syntax.level_of(bytes)
   }
 }
 

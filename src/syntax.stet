@@ -38,11 +38,14 @@ spec fn first_word(bytes: [u8]) -> [u8] { bytes[bytes.skip(0, " ")..].cut(' ').0
 // One space ends a word, and any more belong to what follows.
 spec fn after_word(bytes: [u8]) -> [u8] { bytes[bytes.skip(0, " ")..].cut(' ').1 else [] }
 
+pub spec fn level_of(line: [u8]) -> Size? {
+  Size.of(try first_word(line[line.skip(0, blanks)..]).parse_digits(10))
+}
+
 // A line is a level, an id if the next word begins with @, a tag, and then its payload.
 pub spec fn fields_of(line: [u8]) -> Fields? {
-  text = line[line.skip(0, blanks)..]
-  level = try first_word(text).parse_digits(10)
-  rest = after_word(text)
+  level = try level_of(line)
+  rest = after_word(line[line.skip(0, blanks)..])
   fields = if first_word(rest).starts_with("@") {
     Fields {
       level,
