@@ -12,11 +12,13 @@ pub data Line { level: Size, xref: Str?, tag: Str, payload: [u8] }
 
 // A misspelled pointer still counts as one, so that its link isn't reported as missing too.
 pub fn Line.pointer(self) -> Str? {
+  claim if is_xref(@payload) and @tag != "CONT" { result is some(xref) and xref.bytes == @payload }
+
   text = try @payload.trim_end().utf8()
   is_pointer = text.size > 2
     and text.starts_with("@")
     and text.ends_with("@")
-    and text.count("@") == 2
+    and not text.bytes[1..text.size - 1].has('@')
     and not text.has(' ')
     and @tag != "CONT"
   if is_pointer { text } else { none }

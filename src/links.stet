@@ -1,10 +1,14 @@
 // Checks that people and their families point to each other. This never looks at anyone's sex, or
 // at how many partners, parents or families they have.
+import ./grammar
 import ./kinds { Kind }
+import ./lines
 import ./outline { Id }
 import ./records { Records }
 import ./report { Finding, Report }
 import ./structures { Tree }
+
+part links_by_tag
 
 type Role = partner | child
 
@@ -18,8 +22,45 @@ type Side = person | family
 // place. Neither is the record's own link, so it needs an answer but can't be one.
 data Link { tie: Tie, side: Side, is_own: Bool, pointer: Id }
 
+fn Link.source(self) -> Id {
+  if @side is :person { @tie.person } else { @tie.family }
+}
+
+fn Link.target(self) -> Id {
+  if @side is :person { @tie.family } else { @tie.person }
+}
+
 fn Side.opposite(self) -> Side {
   if self is :family { :person } else { :family }
+}
+
+// The structure is somewhere in one record, and points to the other.
+spec fn points(tree: Tree, pointer: Id, from: Id, to: Id) -> Bool {
+  tree.outline.nodes.get(Int(pointer)) is some(node)
+    and node.record == from
+    and node.line.pointer() is some(xref)
+    and records.leads_to(tree, xref, to)
+}
+
+// What counts as a link. In a person's record it's any kind of pointer to a family, so this doesn't
+// rest on a list of the events that can have one.
+spec fn is_link(tree: Tree, link: Link) -> Bool {
+  Tie { person, family, role } = link.tie
+  node = tree.outline.nodes.get(Int(link.pointer)) else return false
+  kind = tree.kind_at(Int(link.pointer)) else return false
+  is_stated = match link.side {
+    :person => points(tree, link.pointer, person, family)
+      and kind.payload == :pointer("FAM")
+      and (role is :partner) == (kind is :fams)
+      and link.is_own == (node.parent == person and kind is :fams | :indi_famc)
+    :family => points(tree, link.pointer, family, person)
+      and (if role is :partner { kind is :fam_husb | :fam_wife } else { kind is :chil })
+      and link.is_own == (node.parent == family)
+  }
+
+  is_stated
+    and tree.kind_at(Int(person)) == :record_indi
+    and tree.kind_at(Int(family)) == :record_fam
 }
 
 spec fn is_about(finding: Finding, tree: Tree, link: Link) -> Bool {
@@ -82,6 +123,10 @@ fn one_way(links: [Link]) -> List<Link> {
 
 // A pointer that leads nowhere, or to the wrong kind of record, is reported with the pointers.
 fn find_links(tree: Tree, index: Records) -> List<Link> {
+  claim if index.is_index_of(tree) {
+    every link: Link { result.has(link) == is_link(tree, link) }
+  }
+
   var links = List<Link>()
   for id: Id, _ in tree.outline.nodes {
     if link_at(tree, index, id) is some(link) { links.push(link) }
@@ -91,6 +136,12 @@ fn find_links(tree: Tree, index: Records) -> List<Link> {
 }
 
 fn link_at(tree: Tree, index: Records, pointer: Id) -> Link? {
+  claim if index.is_index_of(tree) {
+    every link: Link {
+      (result == link) == (link.pointer == pointer and is_link(tree, link))
+    }
+  }
+
   node = tree.node(pointer)
   record = try node.record
   kind = try tree.kind(pointer)
@@ -117,12 +168,7 @@ table tags_back(side: Side, role: Role) -> Str {
 }
 
 fn describe(tree: Tree, link: Link) -> Text {
-  (source, target) = if link.side is :family {
-    (link.tie.family, link.tie.person)
-  } else {
-    (link.tie.person, link.tie.family)
-  }
-
+  (source, target) = (link.source(), link.target())
   tag = tree.node(link.pointer).line.tag
   "one-way link{origin(link, tag)}: {records.name(tree.node(source))} has {tag} to "
     + "{records.name(tree.node(target))} (line {tree.node(target).number}), "

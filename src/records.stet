@@ -8,10 +8,42 @@ const void = "@VOID@"
 
 pub type Records { by_xref: Map<Text, Id> }
 
+spec fn has_id(tree: Tree, at: Int, xref: Str) -> Bool {
+  tree.outline.nodes.get(at) is some(node)
+    and node.parent is none
+    and node.line.xref == xref
+    and xref != "@VOID@"
+    and tree.kind_at(at) is not some(:head | :trlr)
+}
+
 // If two records share an id, pointers lead to the first.
+pub spec fn leads_to(tree: Tree, xref: Str, record: Id) -> Bool {
+  has_id(tree, Int(record), xref) and every at in 0..Int(record) { not has_id(tree, at, xref) }
+}
+
+pub spec fn Records.is_index_of(self, tree: Tree) -> Bool {
+  every xref: Text {
+    every record: Id {
+      (@by_xref.get(xref) == record) == leads_to(tree, xref, record)
+    }
+  }
+}
+
 pub fn index(tree: Tree, edit report: Report) -> Records {
+  claim result.is_index_of(tree)
+
   var by_xref = Map<Text, Id>()
   for id: Id, node in tree.outline.nodes {
+    invariant every known, record in by_xref {
+      Int(record) < Int(id) and leads_to(tree, known, record)
+    }
+
+    invariant every at in 0..Int(id) {
+      every known: Text {
+        if has_id(tree, at, known) { by_xref.has(known) }
+      }
+    }
+
     xref = node.line.xref else continue
     if node.parent is not none or tree.kind(id) is some(:head | :trlr) {
       report.error(node.number, "{node.line.tag} has the id {xref}, but only a record can have one")

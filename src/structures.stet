@@ -14,10 +14,37 @@ pub fn Tree.node(self, id: Id) -> read Node { @outline.nodes[id] }
 
 pub fn Tree.kind(self, id: Id) -> Kind? { @kinds[Int(id)] }
 
+// As `kind` does, for any number.
+pub spec fn Tree.kind_at(self, at: Int) -> Kind? { @kinds.get(at) else none }
+
+// A standard tag means what the grammar says under its parent, and any other what the header says.
+spec fn Tree.is_classified_at(self, at: Int, node: Node) -> Bool {
+  tag = node.line.tag
+  if not lines.is_standard_tag(tag) { return @kind_at(at) == @schema.kind_of(tag) }
+  above = node.parent else return @kind_at(at) == grammar.kind_of(tag, none)
+  parent = @kind_at(Int(above)) else return @kind_at(at) is none
+  @kind_at(at) == grammar.kind_of(tag, parent)
+}
+
+pub spec fn Tree.is_classified(self) -> Bool {
+  @kinds.size == @outline.nodes.size
+    and every at, node in @outline.nodes { @is_classified_at(at, node) }
+}
+
 pub fn classify(take outline: Outline, edit report: Report) -> Tree {
+  claim result.outline.nodes == (old outline).nodes and result.is_classified()
+
   declared = schema.read(outline, edit report)
   var tree = Tree { outline, schema: declared, kinds: [] }
-  for node in tree.outline.nodes {
+  for at, node in tree.outline.nodes {
+    invariant tree.kinds.size == at
+    invariant every k in 0..at {
+      tree.is_classified_at(k, tree.outline.nodes[k])
+        and (tree.outline.nodes[k].parent is none
+          or not lines.is_standard_tag(tree.outline.nodes[k].line.tag)
+          or (tree.outline.nodes[k].parent is some(p) and Int(p) < k))
+    }
+
     // A parent comes before its children, so its kind is known by now.
     tree.kinds.push(tree.find_kind(node, edit report))
   }
