@@ -45,6 +45,7 @@ spec fn points(tree: Tree, pointer: Id, from: Id, to: Id) -> Bool {
 // What counts as a link. In a person's record it's any kind of pointer to a family, so this doesn't
 // rest on a list of the events that can have one.
 spec fn is_link(tree: Tree, link: Link) -> Bool {
+  opaque
   Tie { person, family, role } = link.tie
   node = tree.outline.nodes.get(Int(link.pointer)) else return false
   kind = tree.kind_at(Int(link.pointer)) else return false
@@ -63,19 +64,53 @@ spec fn is_link(tree: Tree, link: Link) -> Bool {
     and tree.kind_at(Int(family)) == :record_fam
 }
 
+spec fn is_one_way(tree: Tree, link: Link) -> Bool {
+  opaque
+  is_link(tree, link) and every reply: Link { not (is_link(tree, reply) and answers(reply, link)) }
+}
+
+spec fn names(message: Str, tree: Tree, record: Id) -> Bool {
+  opaque
+  tree.outline.nodes.get(Int(record)) is some(node) and message.contains(records.handle(node))
+}
+
+// The finding is on the link's line and names both records. It's an error for a record's own link.
 spec fn is_about(finding: Finding, tree: Tree, link: Link) -> Bool {
   tree.outline.nodes.get(Int(link.pointer)) is some(node)
     and finding.line == node.number
     and (finding.severity is :error) == link.is_own
+    and names(finding.message, tree, link.tie.person)
+    and names(finding.message, tree, link.tie.family)
+}
+
+pub spec fn are_reported(tree: Tree, report: Report) -> Bool {
+  every link: Link {
+    if is_one_way(tree, link) {
+      any finding in report.findings { is_about(finding, tree, link) }
+    }
+  }
 }
 
 pub fn check(tree: Tree, index: Records, edit report: Report) {
-  // Each one-way link gets a finding on its own line, which is an error if it's a record's own.
-  claim every link in one_way(find_links(tree, index)) {
-    report.findings.any(finding => is_about(finding, tree, link))
+  proved require index.is_index_of(tree)
+  claim are_reported(tree, report)
+
+  // Nothing else is reported, so a link that goes both ways never is.
+  claim every finding in report.findings {
+    (old report).findings.has(finding)
+      or any link: Link { is_one_way(tree, link) and is_about(finding, tree, link) }
   }
 
-  for link in one_way(find_links(tree, index)) {
+  found = find_links(tree, index)
+  unanswered = one_way(found)
+  prove every link: Link { unanswered.has(link) == is_one_way(tree, link) }
+  for at, link in unanswered {
+    invariant report.findings.size == (old report).findings.size + at
+    invariant (old report).findings.is_prefix_of(report.findings)
+    invariant every k in 0..at {
+      is_about(report.findings[(old report).findings.size + k], tree, unanswered[k])
+    }
+
     number = tree.node(link.pointer).number
     message = describe(tree, link)
     if link.is_own { report.error(number, message) } else { report.warn(number, message) }
@@ -123,9 +158,8 @@ fn one_way(links: [Link]) -> List<Link> {
 
 // A pointer that leads nowhere, or to the wrong kind of record, is reported with the pointers.
 fn find_links(tree: Tree, index: Records) -> List<Link> {
-  claim if index.is_index_of(tree) {
-    every link: Link { result.has(link) == is_link(tree, link) }
-  }
+  proved require index.is_index_of(tree)
+  claim every link: Link { result.has(link) == is_link(tree, link) }
 
   var links = List<Link>()
   for id: Id, _ in tree.outline.nodes {
@@ -136,10 +170,9 @@ fn find_links(tree: Tree, index: Records) -> List<Link> {
 }
 
 fn link_at(tree: Tree, index: Records, pointer: Id) -> Link? {
-  claim if index.is_index_of(tree) {
-    every link: Link {
-      (result == link) == (link.pointer == pointer and is_link(tree, link))
-    }
+  proved require index.is_index_of(tree)
+  claim every link: Link {
+    (result == link) == (link.pointer == pointer and is_link(tree, link))
   }
 
   node = tree.node(pointer)
@@ -168,6 +201,8 @@ table tags_back(side: Side, role: Role) -> Str {
 }
 
 fn describe(tree: Tree, link: Link) -> Text {
+  claim names(result, tree, link.tie.person) and names(result, tree, link.tie.family)
+
   (source, target) = (link.source(), link.target())
   tag = tree.node(link.pointer).line.tag
   "one-way link{origin(link, tag)}: {records.name(tree.node(source))} has {tag} to "

@@ -70,7 +70,18 @@ pub fn Records.target(self, tree: Tree, id: Id) -> Id? {
   if kind.is_record() and kind.standard_tag() == record_tag { target } else { none }
 }
 
+// What a reader can find a record by.
+pub spec fn handle(record: Node) -> [u8] {
+  if record.line.xref is some(xref) {
+    xref.bytes
+  } else {
+    "line ".bytes + signed_decimal(record.number)
+  }
+}
+
 pub fn name(record: Node) -> Text {
+  claim result.ends_with(handle(record))
+
   if record.line.xref is some(xref) { return "{record.line.tag} {xref}" }
   "the {record.line.tag} on line {record.number}"
 }
