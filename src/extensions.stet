@@ -9,6 +9,8 @@ import ./schema { Use }
 import ./structures { Tree }
 
 pub fn check(tree: Tree, edit report: Report) {
+  claim report.keeps(old report)
+
   // An undeclared tag is known only by its parent, so it's a different extension under each.
   var doubts = Map<Text, List<Int>>()
   for id: Id, node in tree.outline.nodes {

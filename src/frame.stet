@@ -19,6 +19,8 @@ pub fn header(outline: Outline) -> read Node? {
 fn is_top(node: Node, tag: Str) -> Bool { node.parent is none and node.line.tag == tag }
 
 pub fn check(outline: Outline, edit report: Report) {
+  claim report.keeps(old report)
+
   check_version(outline, edit report)
 
   records = outline.nodes.filter(node => node.parent is none)

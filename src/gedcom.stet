@@ -13,8 +13,20 @@ import ./values
 // A file in another format has no copy.
 pub data Outcome { report: Report, clean_copy: List<u8>? }
 
+// The file's own lines were nested and classified, and the report has each one-way link among them.
+spec fn reports_links(input: [u8], report: Report) -> Bool {
+  any lines.read(_, _) returned entries {
+    lines.are_entries_of(entries, syntax.lines_of(input))
+      and any structures.classify(_, _) returned tree {
+        tree.outline.nests(entries) and tree.is_classified() and links.are_reported(tree, report)
+      }
+  }
+}
+
 pub fn process(input: [u8]) -> Outcome {
   claim if result.clean_copy is some(clean_copy) { clean_copy == syntax.clean_copy(input) }
+  claim if result.clean_copy is not none { reports_links(input, result.report) }
+  claim if result.clean_copy is not none { lines.are_unreadable_reported(input, result.report) }
 
   check_and_copy(input) catch other {
     var report = Report.new()
@@ -27,6 +39,9 @@ fn check_and_copy(input: [u8]) -> Outcome {
   claim if succeeds {
     result.clean_copy is some(clean_copy) and clean_copy == syntax.clean_copy(input)
   }
+
+  claim if succeeds { reports_links(input, result.report) }
+  claim if succeeds { lines.are_unreadable_reported(input, result.report) }
 
   frame.check_encoding(input)
   var report = Report.new()
@@ -44,6 +59,14 @@ fn check_and_copy(input: [u8]) -> Outcome {
 
 fn check(entries: [Entry], edit report: Report) {
   proved require lines.are_in_order(entries)
+  claim report.keeps(old report)
+  claim if succeeds {
+    any structures.classify(_, _) returned classified {
+      classified.outline.nests(entries)
+        and classified.is_classified()
+        and links.are_reported(classified, report)
+    }
+  }
 
   nested = outline.build(entries, edit report)
   frame.check(nested, edit report)

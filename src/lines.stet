@@ -43,9 +43,16 @@ pub spec fn are_in_order(entries: [Entry]) -> Bool {
   }
 }
 
+pub spec fn are_unreadable_reported(input: [u8], report: Report) -> Bool {
+  every at, line in syntax.lines_of(input) {
+    syntax.is_blank(line) or syntax.fields_of(line) is not none or report.has_error_at(at + 1)
+  }
+}
+
 pub fn read(input: [u8], edit report: Report) -> List<Entry> {
   claim are_entries_of(result, syntax.lines_of(input))
   claim are_in_order(result)
+  claim are_unreadable_reported(input, report)
   claim result.map(entry => entry.content.written())
     == syntax.filled_lines(input).map(syntax.tidied)
 
@@ -68,7 +75,19 @@ pub fn read(input: [u8], edit report: Report) -> List<Entry> {
 
   report.warn_once(blank, "a blank line, which the copy leaves out")
   report.warn_once(untidy, "stray spaces or leading zeros, which the copy leaves out")
-  for entry in entries { check_spelling(entry, edit report) }
+  prove every at, line in syntax.lines_of(input) {
+    syntax.is_blank(line)
+      or any entry in entries { entry.number == at + 1 and entry.content.is_read_from(line) }
+  }
+
+  for at, entry in entries {
+    invariant every done in entries[..at] {
+      done.content is :line(_) or report.has_error_at(done.number)
+    }
+
+    check_spelling(entry, edit report)
+  }
+
   entries
 }
 
@@ -189,6 +208,9 @@ fn is_banned(char: Char) -> Bool {
 }
 
 fn check_spelling(entry: Entry, edit report: Report) {
+  claim report.keeps(old report)
+  claim entry.content is :line(_) or report.has_error_at(entry.number)
+
   :line(line) = entry.content
     else return report.error(entry.number, "can't read this line, which needs a level and a tag")
 

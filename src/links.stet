@@ -94,6 +94,7 @@ pub spec fn are_reported(tree: Tree, report: Report) -> Bool {
 pub fn check(tree: Tree, index: Records, edit report: Report) {
   proved require index.is_index_of(tree)
   claim are_reported(tree, report)
+  claim report.keeps(old report)
 
   // Nothing else is reported, so a link that goes both ways never is.
   claim every finding in report.findings {

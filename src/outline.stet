@@ -82,6 +82,7 @@ spec fn is_open(done: [Entry], node: Node) -> Bool {
 pub fn build(entries: [Entry], edit report: Report) -> Outline {
   proved require lines.are_in_order(entries)
   claim result.nests(entries)
+  claim report.keeps(old report)
 
   var outline = Outline { nodes: [] }
   var path = List<Id>()  // The structure that's open at each level.

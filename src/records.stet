@@ -31,6 +31,7 @@ pub spec fn Records.is_index_of(self, tree: Tree) -> Bool {
 
 pub fn index(tree: Tree, edit report: Report) -> Records {
   claim result.is_index_of(tree)
+  claim report.keeps(old report)
 
   var by_xref = Map<Text, Id>()
   for id: Id, node in tree.outline.nodes {
@@ -87,6 +88,8 @@ pub fn name(record: Node) -> Text {
 }
 
 pub fn Records.check_pointers(self, tree: Tree, edit report: Report) {
+  claim report.keeps(old report)
+
   for id: Id, node in tree.outline.nodes {
     if @pointer_problem(tree, id) is some(problem) {
       report.error(

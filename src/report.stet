@@ -11,6 +11,13 @@ pub type Report { pub readonly findings: List<Finding> = [] }
 
 pub fn Report.new() -> Report { Report {} }
 
+// No finding has been dropped or changed since then.
+pub spec fn Report.keeps(self, earlier: Report) -> Bool { earlier.findings.is_prefix_of(@findings) }
+
+pub spec fn Report.has_error_at(self, line: Int) -> Bool {
+  any finding in @findings { finding.line == line and finding.severity is :error }
+}
+
 pub fn Report.error(edit self, line: Int, take message: Text) {
   @findings.push(Finding { line, severity: :error, message })
 }

@@ -33,6 +33,7 @@ pub spec fn Tree.is_classified(self) -> Bool {
 
 pub fn classify(take outline: Outline, edit report: Report) -> Tree {
   claim result.outline.nodes == (old outline).nodes and result.is_classified()
+  claim report.keeps(old report)
 
   declared = schema.read(outline, edit report)
   var tree = Tree { outline, schema: declared, kinds: [] }
@@ -72,6 +73,8 @@ pub fn Tree.place(self, node: Node) -> Text {
 }
 
 pub fn check(tree: Tree, edit report: Report) {
+  claim report.keeps(old report)
+
   for id: Id, node in tree.outline.nodes {
     kind = tree.kind(id) else continue
     check_repeats(tree, node, kind, edit report)

@@ -9,6 +9,8 @@ import ./schema { Schema }
 import ./structures { Tree }
 
 pub fn check(tree: Tree, edit report: Report) {
+  claim report.keeps(old report)
+
   for id: Id, node in tree.outline.nodes {
     kind = tree.kind(id) else continue
 
