@@ -5,7 +5,22 @@ import ./report { Report }
 // The file is in some other format, so checking it or copying it as GEDCOM 7 would only mislead.
 pub data OtherFormat { line: Int, reason: Text }
 
+// It begins with UTF-16's byte-order mark, or with the header's 0 in two bytes.
+pub spec fn is_utf16(input: [u8]) -> Bool {
+  input.be16(0) is some(0xFFFE | 0xFEFF | 0x3000 | 0x0030)
+}
+
+pub spec fn names_other_version(tag: [u8], payload: [u8]) -> Bool {
+  tag == "VERS" and payload.cut('.').0.parse_digits(10) is some(major) and major != 7
+}
+
+spec fn has_other_version(outline: Outline) -> Bool {
+  any node in outline.nodes { names_other_version(node.line.tag.bytes, node.line.payload) }
+}
+
 pub fn check_encoding(input: [u8]) {
+  claim fails == is_utf16(input)
+
   starts: [[u8; 2]; 4] = [[0xFF, 0xFE], [0xFE, 0xFF], ['0', 0], [0, '0']]
   if starts.any(start => input.starts_with(start)) {
     fail OtherFormat { line: 1, reason: "this file is UTF-16, and GEDCOM 7 is always UTF-8" }
@@ -20,6 +35,7 @@ fn is_top(node: Node, tag: Str) -> Bool { node.parent is none and node.line.tag 
 
 pub fn check(outline: Outline, edit report: Report) {
   claim report.keeps(old report)
+  claim if fails { has_other_version(outline) }
 
   check_version(outline, edit report)
 
@@ -46,18 +62,22 @@ pub fn check(outline: Outline, edit report: Report) {
 
 // A version that's missing is left to the check of the header's structure.
 fn check_version(outline: Outline, edit report: Report) {
+  claim report.keeps(old report)
+  claim if fails { has_other_version(outline) }
+
   head = header(outline) else return
   format = outline.child(head, "GEDC") else return
   node = outline.child(format, "VERS") else return
   version = node.line.payload.utf8_lossy()
-  numbers = version.split('.').map(part => part.bytes.parse_digits(10))
-  if numbers[0] is some(major) and major != 7 {
+  prove node.line.tag == "VERS" and outline.nodes.has(node)
+  if node.line.payload.cut('.').0.parse_digits(10) is some(major) and major != 7 {
     fail OtherFormat {
       line: node.number,
       reason: "this is GEDCOM {version}, and only 7.0 can be checked",
     }
   }
 
+  numbers = version.split('.').map(part => part.bytes.parse_digits(10))
   if numbers.size is not 2..=3 or numbers.any(number => number is none) {
     report.error(node.number, "\"{version}\" isn't a version, such as 7.0 or 7.0.14")
   } else if numbers[1] != 0 {

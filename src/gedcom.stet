@@ -23,10 +23,19 @@ spec fn reports_links(input: [u8], report: Report) -> Bool {
   }
 }
 
+spec fn is_other_format(input: [u8]) -> Bool {
+  frame.is_utf16(input) or any line in syntax.lines_of(input) {
+    syntax.fields_of(line) is some(fields) and frame.names_other_version(fields.tag, fields.payload)
+  }
+}
+
 pub fn process(input: [u8]) -> Outcome {
   claim if result.clean_copy is some(clean_copy) { clean_copy == syntax.clean_copy(input) }
   claim if result.clean_copy is not none { reports_links(input, result.report) }
   claim if result.clean_copy is not none { lines.are_unreadable_reported(input, result.report) }
+
+  // No bad line can stop the check.
+  claim if result.clean_copy is none { is_other_format(input) and result.report.has_errors() }
 
   check_and_copy(input) catch other {
     var report = Report.new()
@@ -42,6 +51,7 @@ fn check_and_copy(input: [u8]) -> Outcome {
 
   claim if succeeds { reports_links(input, result.report) }
   claim if succeeds { lines.are_unreadable_reported(input, result.report) }
+  claim if fails { is_other_format(input) }
 
   frame.check_encoding(input)
   var report = Report.new()
@@ -65,6 +75,12 @@ fn check(entries: [Entry], edit report: Report) {
       classified.outline.nests(entries)
         and classified.is_classified()
         and links.are_reported(classified, report)
+    }
+  }
+
+  claim if fails {
+    any entry in entries {
+      entry.content is :line(line) and frame.names_other_version(line.tag.bytes, line.payload)
     }
   }
 
