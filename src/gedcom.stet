@@ -6,20 +6,25 @@ import ./links
 import ./outline
 import ./records
 import ./report { Report }
-import ./structures
+import ./structures { Tree }
 import ./syntax
 import ./values
 
 // A file in another format has no copy.
 pub data Outcome { report: Report, clean_copy: List<u8>? }
 
-// The file's own lines were nested and classified, and the report has each one-way link among them.
-spec fn reports_links(input: [u8], report: Report) -> Bool {
-  any lines.read(_, _) returned entries {
+// The tree is made of these entries, and the report has its skipped levels and its one-way links.
+spec fn is_checked(entries: [Entry], tree: Tree, report: Report) -> Bool {
+  tree.outline.nests(entries)
+    and tree.outline.has_skips_reported(entries, report)
+    and tree.is_classified()
+    and links.are_reported(tree, report)
+}
+
+spec fn is_report_on(input: [u8], report: Report) -> Bool {
+  lines.are_unreadable_reported(input, report) and any lines.read(_, _) returned entries {
     lines.are_entries_of(entries, syntax.lines_of(input))
-      and any structures.classify(_, _) returned tree {
-        tree.outline.nests(entries) and tree.is_classified() and links.are_reported(tree, report)
-      }
+      and any structures.classify(_, _) returned tree { is_checked(entries, tree, report) }
   }
 }
 
@@ -31,8 +36,7 @@ spec fn is_other_format(input: [u8]) -> Bool {
 
 pub fn process(input: [u8]) -> Outcome {
   claim if result.clean_copy is some(clean_copy) { clean_copy == syntax.clean_copy(input) }
-  claim if result.clean_copy is not none { reports_links(input, result.report) }
-  claim if result.clean_copy is not none { lines.are_unreadable_reported(input, result.report) }
+  claim if result.clean_copy is not none { is_report_on(input, result.report) }
 
   // No bad line can stop the check.
   claim if result.clean_copy is none { is_other_format(input) and result.report.has_errors() }
@@ -49,8 +53,7 @@ fn check_and_copy(input: [u8]) -> Outcome {
     result.clean_copy is some(clean_copy) and clean_copy == syntax.clean_copy(input)
   }
 
-  claim if succeeds { reports_links(input, result.report) }
-  claim if succeeds { lines.are_unreadable_reported(input, result.report) }
+  claim if succeeds { is_report_on(input, result.report) }
   claim if fails { is_other_format(input) }
 
   frame.check_encoding(input)
@@ -71,11 +74,7 @@ fn check(entries: [Entry], edit report: Report) {
   proved require lines.are_in_order(entries)
   claim report.keeps(old report)
   claim if succeeds {
-    any structures.classify(_, _) returned classified {
-      classified.outline.nests(entries)
-        and classified.is_classified()
-        and links.are_reported(classified, report)
-    }
+    any structures.classify(_, _) returned classified { is_checked(entries, classified, report) }
   }
 
   claim if fails {

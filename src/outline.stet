@@ -73,6 +73,24 @@ pub spec fn Outline.nests(self, entries: [Entry]) -> Bool {
     }
 }
 
+spec fn is_placed(nodes: [Node], entry: Entry) -> Bool {
+  any node in nodes { node.number == entry.number }
+}
+
+// If a line is left out, and the one before it is a structure, it's reported.
+spec fn is_skip_reported(nodes: [Node], entries: [Entry], at: Int, report: Report) -> Bool {
+  entry = entries.get(at) else return true
+  :line(line) = entry.content else return true
+  line.tag == "CONT"
+    or is_placed(nodes, entry)
+    or (entries.get(at - 1) is some(previous) and not is_placed(nodes, previous))
+    or report.has_error_at(entry.number)
+}
+
+pub spec fn Outline.has_skips_reported(self, entries: [Entry], report: Report) -> Bool {
+  every at in 0..entries.size { is_skip_reported(@nodes, entries, at, report) }
+}
+
 spec fn is_open(done: [Entry], node: Node) -> Bool {
   every entry in done { not ends(entry, node) }
 }
@@ -82,6 +100,7 @@ spec fn is_open(done: [Entry], node: Node) -> Bool {
 pub fn build(entries: [Entry], edit report: Report) -> Outline {
   proved require lines.are_in_order(entries)
   claim result.nests(entries)
+  claim result.has_skips_reported(entries, report)
   claim report.keeps(old report)
 
   var outline = Outline { nodes: [] }
@@ -108,6 +127,8 @@ pub fn build(entries: [Entry], edit report: Report) -> Outline {
 
     invariant every node in outline.nodes { is_in_place(outline.nodes, entries, node) }
     invariant every done in entries[..at] { is_placed_if_possible(outline.nodes, entries, done) }
+    invariant if is_skipping { at > 0 and not is_placed(outline.nodes, entries[at - 1]) }
+    invariant every k in 0..at { is_skip_reported(outline.nodes, entries, k, report) }
 
     match entry.content {
       :unreadable(_, level) => {
