@@ -4,7 +4,7 @@
 import cli
 import io
 import printf
-import ./gedcom
+import ./gedcom { Outcome }
 import ./report { Report }
 
 // Checks a GEDCOM 7.0 family tree, reports its problems by line, and prints a clean copy.
@@ -18,22 +18,86 @@ Options is cli.Cli {
   file as "FILE", out as "-o --out FILE", check as "-c --check"
 }
 
+spec fn was_printed(message: Str) -> Bool {
+  any io.print_error(text) returned _ { text.ends_with(message) }
+}
+
 fn print_report(file_name: Str, report: Report) {
+  claim every finding in report.findings { was_printed(finding.shown()) }
+
   name = printf.replace_control_chars(file_name)
-  for message in report.messages() { io.print_error("{name}:{message}") }
+  messages = report.messages()
+  for at, message in messages {
+    invariant every done in messages[..at] { was_printed(done) }
+
+    io.print_error("{name}:{message}")
+  }
+
   io.print_error("{name}: {report.summary()}")
 }
 
+fn write_copy(out: Path?, clean_copy: [u8]) {
+  claim if succeeds and out is none { io.printed() == clean_copy }
+  claim if succeeds {
+    any io.save_or_print(to, _) returned _ { to == out }
+  }
+
+  io.save_or_print(out, add => add(clean_copy))
+}
+
 fn main() -> u8 {
+  // Nothing but the copy is saved or printed, apart from the help.
+  claim never uses files except [files.read, write_copy]
+  claim never uses Stdout except [cli.read, cli.report, write_copy]
+
+  // The options are the command line's, and the exit code is the run's.
+  claim run.calls.size <= 1
+  claim cli.read<Options> failed _ or any cli.read<Options>(_, _, _, _, _) returned parsed {
+    any run(given) returned code { identical(given, parsed) and result == code }
+  }
+
   options = cli.read<Options>("gedcheck") catch e { return cli.report(e) }
   run(options)
 }
 
-fn run(options: Options) -> u8 {
-  claim if result == 0 {
-    any gedcom.process(_) returned checked {
-      every finding in checked.report.findings { finding.severity is :warning }
+// This is all that's in the named file, or in standard input if there's no name.
+spec fn is_input(options: Options, input: [u8]) -> Bool {
+  any io.reader_or_stdin(path) returned reader {
+    path == options.file?.path() and any io.Reader.read_all(source, _) returned contents {
+      identical(source, reader) and contents == input
     }
+  }
+}
+
+fn run(options: Options) -> u8 {
+  // One input is checked, and the exit code says whether that has errors.
+  claim gedcom.process.calls.size <= 1
+  claim before gedcom.process(checked) { is_input(options, checked) }
+  claim (result == 2) == not gedcom.process called
+  claim result <= 3 and (result == 3) == write_copy failed _
+  claim if result <= 1 {
+    any gedcom.process(_) returned checked {
+      (result == 0) == every finding in checked.report.findings { finding.severity is :warning }
+    }
+  }
+
+  // Its report is printed, unless it couldn't be read.
+  claim if result != 2 {
+    any gedcom.process(_) returned checked {
+      any print_report(_, printed) returned _ { printed == checked.report }
+    }
+  }
+
+  // Its copy is written once, to where the options say, or else the exit code says that it wasn't.
+  claim write_copy.calls.size <= 1
+  claim before write_copy(out, written) {
+    not options.check
+      and out == options.out?.path()
+      and any gedcom.process(_) returned checked { checked.clean_copy == written }
+  }
+
+  claim if result <= 1 and not options.check {
+    write_copy returned _ or any gedcom.process(_) returned checked { checked.clean_copy is none }
   }
 
   input = io.reader_or_stdin(options.file?.path()).read_all() catch e {
@@ -43,7 +107,7 @@ fn run(options: Options) -> u8 {
   outcome = gedcom.process(input)
   print_report(options.file?.text() else "-", outcome.report)
   if not options.check and outcome.clean_copy is some(clean_copy) {
-    io.save_or_print(options.out?.path(), add => add(clean_copy)) catch e {
+    write_copy(options.out?.path(), clean_copy) catch e {
       return io.report(3, "gedcheck: the copy wasn't written: {e}")
     }
   }

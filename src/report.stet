@@ -39,9 +39,14 @@ pub fn Report.has_errors(self) -> Bool { @findings.any(finding => finding.severi
 // Returns a line of text for each finding, in the file's order. Messages quote the file, so
 // anything that a terminal would act on is replaced.
 pub fn Report.messages(self) -> List<Text> {
-  @findings.sorted_by(finding => finding.line).map(finding => {
-    printf.replace_control_chars("{finding.line}: {finding.severity.name}: {finding.message}")
-  })
+  claim result.size == @findings.size
+  claim every finding in @findings { result.has(finding.shown()) }
+
+  @findings.sorted_by(finding => finding.line).map(finding => finding.shown())
+}
+
+pub fn Finding.shown(self) -> Text {
+  printf.replace_control_chars("{@line}: {@severity.name}: {@message}")
 }
 
 pub fn Report.summary(self) -> Text {
