@@ -63,6 +63,13 @@ test "a standard structure in its own place counts as that structure" {
   expect with_x("{standard}/SEX", "1 _X F\n1 SEX F").has("8: error: INDI has more than one SEX")
 }
 
+test "a record that's declared as a family is one" {
+  expect with_x("{standard}/record-FAM", "1 FAMS @F1@\n0 @F1@ _X\n1 MARR Y") == [
+    "7: error: one-way link: INDI @I1@ has FAMS to _X @F1@ (line 8), which has no HUSB or WIFE back",
+    "8: warning: _X at level 0 stands for the standard FAM, which more programs would understand",
+  ]
+}
+
 test "a person's link in a new place needs an answer, but isn't one" {
   (term, back, answer) = each(
     ("FAMC", "CHIL", "CHIL"),
@@ -95,6 +102,7 @@ test "a person who's nested in a record can't answer for it" {
 
 test "extensions add values, calendars and months" {
   expect with_x("urn:x", "1 SEX _X\n1 RESN LOCKED, _X\n1 BIRT\n2 DATE ABT _X 45 SNOW 0 _X") == []
+  expect with_x("{standard}/{each("enum-ADOPTED", "later")}", "1 FAMC @VOID@\n2 PEDI _X") == []
   expect with_x("{standard}/cal-JULIAN", "1 BIRT\n2 DATE _X 29 FEB 1700") == []
   expect with_x("{standard}/month-FEB", "1 BIRT\n2 DATE 30 _X 1700")
     == ["8: error: DATE can't be \"30 _X 1700\": that month has no day 30"]

@@ -30,6 +30,35 @@ test "a record with no id is named by its line" {
   ]
 }
 
+test "a link to a record that isn't there names both ends" {
+  (record, tag) =
+    each(("INDI", "FAMS"), ("INDI", "FAMC"), ("FAM", "HUSB"), ("FAM", "WIFE"), ("FAM", "CHIL"))
+  expect problems(tree("0 @A@ {record}\n1 {tag} @B@"))
+    == ["5: error: {tag} in {record} @A@ points to @B@, which isn't in this file"]
+}
+
+test "a misspelled link is an error, but still needs an answer and is one" {
+  (id, pointer) = each(("@F1@", "@F1@ "), ("@f1@", "@f1@"))
+  start = "0 @I1@ INDI\n1 FAMS {pointer}\n0 {id} FAM"
+  expect problems(tree("{start}\n1 WIFE @I1@")).all(found => found.contains("isn't an id"))
+  expect problems(tree("{start}\n1 MARR Y")).any(found => found.starts_with("5: error: one-way"))
+}
+
+test "if two people share an id, the family answers only the first" {
+  person = "0 @I1@ INDI\n1 FAMS @F1@"
+  expect problems(tree("{person}\n{person}\n0 @F1@ FAM\n1 WIFE @I1@")) == [
+    "6: error: @I1@ is already the id of the record on line 4",
+    "7: error: one-way link: INDI @I1@ has FAMS to FAM @F1@ (line 8), which has no HUSB or WIFE back",
+  ]
+}
+
+test "a link on a line that can't be read doesn't count" {
+  expect problems(tree("0 @I1@ INDI\n1FAMS @F1@\n0 @F1@ FAM\n1 WIFE @I1@")) == [
+    "5: error: can't read this line, which needs a level and a tag",
+    "7: error: one-way link: FAM @F1@ has WIFE to INDI @I1@ (line 4), which has no FAMS back",
+  ]
+}
+
 test "links are still checked after a bad line" {
   found = problems(tree("0 @I1@ INDI\noops\n4 NAME Ann\n1 FAMC @F1@\n0 @F1@ FAM\n1 MARR Y"))
   expect found.size == 3 and found[2].starts_with("7: error: one-way link: INDI @I1@")

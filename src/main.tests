@@ -40,6 +40,25 @@ test "an error makes the exit code 1, and a warning doesn't" with scenarios {
   })
 }
 
+test "a one-way link is printed, in line order, and the copy is saved" with scenarios {
+  with_tool(() => {
+    records = "0 @I1@ INDI\n1 FAMC @F1@\n1 BIRT\n2 DATE ABT 1900\n3 _X y\n0 @F1@ FAM\n1 MARR Y"
+    input = tree(records.replace("3 _X", "  03  _X")).replace("\n", "\r\n")
+    expect run_command("-o copy.ged", input: input) == CommandResult {
+      exit_code: 1,
+      stderr: """
+        -:5: error: one-way link: INDI @I1@ has FAMC to FAM @F1@ (line 9), which has no CHIL back
+        -:8: warning: stray spaces or leading zeros, which the copy leaves out
+        -:8: warning: _X under DATE isn't declared in the header's SCHMA
+        -: 1 error, 2 warnings
+
+        """,
+    }
+
+    expect read_file("copy.ged") == "\u{FEFF}{tree(records)}"
+  })
+}
+
 test "a missing file or a wrong option makes the exit code 2" with scenarios {
   with_tool(() => {
     expect run_command("x")
