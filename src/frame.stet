@@ -69,7 +69,6 @@ fn check_version(outline: Outline, edit report: Report) {
   format = outline.child(head, "GEDC") else return
   node = outline.child(format, "VERS") else return
   version = node.line.payload.utf8_lossy()
-  prove node.line.tag == "VERS" and outline.nodes.has(node)
   if node.line.payload.cut('.').0.parse_digits(10) is some(major) and major != 7 {
     fail OtherFormat {
       line: node.number,

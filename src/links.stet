@@ -107,7 +107,6 @@ pub fn check(tree: Tree, index: Records, edit report: Report) {
   prove every link: Link { unanswered.has(link) == is_one_way(tree, link) }
   for at, link in unanswered {
     invariant report.findings.size == (old report).findings.size + at
-    invariant (old report).findings.is_prefix_of(report.findings)
     invariant every k in 0..at {
       is_about(report.findings[(old report).findings.size + k], tree, unanswered[k])
     }

@@ -111,6 +111,7 @@ pub fn build(entries: [Entry], edit report: Report) -> Outline {
       any k in 0..at { entries[k].number == node.number }
     }
 
+    // The path has each structure that no line has ended yet, and no others.
     invariant every level, id in path {
       outline.nodes.get(Int(id)) is some(node)
         and node.line.level == level
@@ -126,9 +127,7 @@ pub fn build(entries: [Entry], edit report: Report) -> Outline {
     }
 
     invariant every node in outline.nodes { is_in_place(outline.nodes, entries, node) }
-    invariant every done in entries[..at] { is_placed_if_possible(outline.nodes, entries, done) }
     invariant if is_skipping { at > 0 and not is_placed(outline.nodes, entries[at - 1]) }
-    invariant every k in 0..at { is_skip_reported(outline.nodes, entries, k, report) }
 
     match entry.content {
       :unreadable(_, level) => {

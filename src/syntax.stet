@@ -106,6 +106,8 @@ pub proof fn copy_says_the_same(file: [u8]) {
 
   flat_map_same(kept, line => tidied(line) + ['\n'], kept.map(tidied), line => line + ['\n'])
   splits_back(kept.map(tidied))
+
+  // So the copy's lines are the file's, each tidied.
   prove lines_of(clean_copy(file)) == kept.map(tidied)
 }
 
@@ -115,9 +117,6 @@ proof fn stays_one_line(line: [u8]) {
 
   text = line[line.skip(0, blanks)..]
   words_stay_one_line(text)
-  words_stay_one_line(after_word(text))
-  words_stay_one_line(after_word(after_word(text)))
-  if fields_of(line) is some(fields) { number_reads_back(fields.level, 0) }
 }
 
 proof fn words_stay_one_line(bytes: [u8]) {
@@ -133,11 +132,8 @@ proof fn splits_back(lines: [List<u8>]) {
   if lines.first() is some(first) {
     rest = lines[1..].flat_map(line => line + ['\n'])
     splits_back(lines[1..])
-    flat_map_join([first], lines[1..], line => line + ['\n'])
     prove lines == [first] + lines[1..]
-    prove lines.flat_map(line => line + ['\n']) == first + ['\n'] + rest
     prove (first + ['\n'] + rest).find_in(line_ends) == first.size
-    prove split(first + ['\n'] + rest) == [first] + split(rest)
   }
 }
 
@@ -150,7 +146,6 @@ pub proof fn reads_back(fields: Fields) {
   from_tag = joined(fields.tag, fields.payload)
   rest = if fields.xref is some(xref) { joined(xref, from_tag) } else { from_tag }
   number_reads_back(fields.level, 0)
-  prove every byte in level { '0' <= byte <= '9' }
   prove written(fields) == joined(level, rest)
   prove written(fields).skip(0, blanks) == 0
   words_read_back(level, rest)
@@ -165,7 +160,4 @@ spec fn joined(word: [u8], rest: [u8]) -> [u8] {
 proof fn words_read_back(word: [u8], rest: [u8]) {
   require word.size > 0, not word.has(' ')
   claim first_word(joined(word, rest)) == word and after_word(joined(word, rest)) == rest
-
-  prove joined(word, rest).skip(0, " ") == 0
-  prove if rest.size > 0 { joined(word, rest).find(' ') == word.size }
 }
