@@ -28,7 +28,7 @@ The copy is the same lines in the same order, with a byte-order mark and LF endi
 
 These are only warnings: layout that the copy mends; an empty structure; a range that runs backward; a later 7.x version; an extension tag that's undeclared, ambiguous, declared twice or standing in for a standard tag; two HUSB or two WIFE lines; an event that names several families, or one that doesn't list the child; and a one-way link that an extension has put in a new place.
 
-After a bad line, checking goes on. A line with no level is passed over. If a line has a level but no tag, or skips a level, the lines under it aren't checked, since their parent isn't known. So mend such lines first, and run it again.
+After a bad line, checking goes on. A line with no level is passed over. If a line has a level but no tag, or skips a level, checking resumes at the next line whose parent is known, and the lines between aren't checked. So mend such lines first, and run it again.
 
 ## What's left out
 - GEDZIP archives, other versions of GEDCOM, and any extension's own rules. No URI is fetched.
@@ -38,9 +38,16 @@ After a bad line, checking goes on. A line with no level is passed over. If a li
 - Whether the tree is plausible, as when someone dies before their birth, is listed twice or is their own ancestor.
 
 ## What's proved, and what's tested
-Proved:
-- Of the family links that were found, the one-way ones are exactly those that the other record doesn't answer, and each gets a finding on its own line. Finding the links, and naming both records in the message, are only tested.
-- Each line that isn't blank is read in order, and the copy has one line for each line that was read. A line's tag and value are the same bytes that ended it in the file, and an unreadable line is kept whole. Splitting the file into lines, finding where a line's tag starts, and keeping its level and id are only tested.
-- A run on a file exits with 0 only if its report has no errors.
+These are proved for any input, on runs that finish. That a run never panics or runs out of memory isn't proved.
 
-The rest is only tested. That includes generated families against a plain model, damage to each line of a full sample, a crash while saving, and a tree of 100,000 people, which takes about half a second and 220 MB. The standard's tables were written from memory, and haven't been compared with its text or its sample files.
+- **The copy** has each line that isn't blank, in order, and no others. Read again, each has the same level, id, tag and value, so no date changes and no extension gets another parent. An unreadable line is kept byte for byte. src/syntax.stet says what a line is, apart from the code.
+- **One-way links.** Each link between a person and a family that the other record doesn't answer gets a finding on its own line, which names both records. It's an error for a record's own link, and otherwise a warning. The link check reports nothing else, whatever anyone's sex or number of parents or families. FAMS, FAMC, HUSB, WIFE and CHIL are all proved to count, and so is FAMC under BIRT, CHR, ADOP or SLGC.
+  - This covers lines that have a place in the tree, and pointers that lead to a record of the right kind. Reporting other pointers, and following misspelled ones, are only tested.
+  - That no other standard tag counts as a link is only tested, and so is reading what the header declares an extension tag to be.
+- **Bad lines.** Each unreadable line is an error with its own number. So is a line that skips a level right after a structure's own line. Whatever came before it, a line other than CONT has a place in the tree if it's at level 0 or its parent has one, and it's under the parent that the levels give it. That the checks other than links then go on is only tested.
+- **Only another format is refused:** a file goes without a copy only if it begins as UTF-16 does, or has a VERS line whose major version isn't 7, and it then has an error. That this has to be the header's GEDC.VERS is only tested.
+- **The command** checks all of the named file, or of standard input, and passes each finding to standard error. Unless it can't read the input or write the copy, it exits with 0 if there are no errors and with 1 if there are. With 0 or 1, and neither `--check` nor `--out`, standard output is exactly the copy, if there is one. With `--out`, the copy is handed to the one function that can write a file. What's then in that file is only tested, and so are how a finding is laid out, the order of the findings, and the meaning of the options.
+
+**That a valid family is never an error is only tested,** apart from its links. test/grammar.txt has the standard's structures a second time, and the tests try each one in each of its places: once, twice, left out if it's required, and with valid and invalid values. They also compare generated families, with every kind of link, against a plain model.
+
+The rest is only tested too. That includes dates and other values, extensions, damage to each line of a full sample, a crash while saving, and a tree of 100,000 people, which takes about half a second and 220 MB. The standard's tables and test/grammar.txt were both written from memory, and haven't been compared with its text or its sample files.
