@@ -48,6 +48,6 @@ These are proved for any input, on runs that finish. That a run never panics or 
 - **Only another format is refused:** a file goes without a copy only if it begins as UTF-16 does, or has a VERS line whose major version isn't 7, and it then has an error. That this has to be the header's GEDC.VERS is only tested.
 - **The command** checks all of the named file, or of standard input, and passes each finding to standard error. Unless it can't read the input or write the copy, it exits with 0 if there are no errors and with 1 if there are. With 0 or 1, and neither `--check` nor `--out`, standard output is exactly the copy, if there is one. With `--out`, the copy is handed to the one function that can write a file. What's then in that file is only tested, and so are how a finding is laid out, the order of the findings, and the meaning of the options.
 
-**That a valid family is never an error is only tested,** apart from its links. test/grammar.txt has the standard's structures a second time, and the tests try each one in each of its places: once, twice, left out if it's required, and with valid and invalid values. They also compare generated families, with every kind of link, against a plain model.
+**That a valid family is never an error is only tested,** apart from its links. test/grammar.txt has the standard's structures a second time, and the tests try each of its rules: once, twice, left out if it's required, and with valid and invalid values. They also compare generated families, with every kind of link, against a plain model.
 
 The rest is only tested too. That includes dates and other values, extensions, damage to each line of a full sample, a crash while saving, and a tree of 100,000 people, which takes about half a second and 220 MB. The standard's tables and test/grammar.txt were both written from memory, and haven't been compared with its text or its sample files.

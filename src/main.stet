@@ -73,7 +73,7 @@ fn run(options: Options) -> u8 {
   // One input is checked, and the exit code says whether that has errors.
   claim gedcom.process.calls.size <= 1
   claim before gedcom.process(checked) { is_input(options, checked) }
-  claim (result == 2) == not gedcom.process called
+  claim (result == 2) == (io.reader_or_stdin failed _ or io.Reader.read_all failed _)
   claim result <= 3 and (result == 3) == write_copy failed _
   claim if result <= 1 {
     any gedcom.process(_) returned checked {
