@@ -1,6 +1,7 @@
 // These tests run the real main on a simulated machine.
 import server/scenarios {
-  CommandResult, check_all_or_nothing, read_file, run_command, start_command,
+  CommandResult, check_all_or_nothing, read_file, read_file_bytes, run_command, start_command,
+  write_file,
 }
 import ./helpers { tree }
 
@@ -91,6 +92,21 @@ test "a file in another format leaves --out alone" with scenarios {
   with_tool(() => {
     expect run_command("-o good.ged", input: good().replace("7.0", "5.5.1")).exit_code == 1
     expect read_file("good.ged") == good()
+  })
+}
+
+test "a GEDZIP archive isn't ruined by cleaning it in place" with scenarios {
+  with_tool(() => {
+    // An archive may hold its files as they are, so it can have lines that look right.
+    archive = concat(["PK\u{3}\u{4}\n\u{0}\u{0}\u{0}gedcom.ged", good(), "PK\u{5}\u{6}\r\u{0}"])
+    write_file("tree.gdz", archive)
+    result = run_command("tree.gdz -o tree.gdz")
+    expect read_file_bytes("tree.gdz") == archive
+    expect result == CommandResult {
+      exit_code: 1,
+      stderr: "tree.gdz:1: error: this file isn't text: if it's an archive, such as GEDZIP, unpack it first\n"
+        + "tree.gdz: 1 error, 0 warnings\n",
+    }
   })
 }
 
