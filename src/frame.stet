@@ -10,6 +10,12 @@ pub spec fn is_utf16(input: [u8]) -> Bool {
   input.be16(0) is some(0xFFFE | 0xFEFF | 0x3000 | 0x0030)
 }
 
+// Archives, databases and pictures have NUL bytes. So may a damaged tree, but that still begins
+// with a byte-order mark or a level of 0.
+pub spec fn is_binary(input: [u8]) -> Bool {
+  input.has(0) and not input.starts_with("\u{FEFF}") and not input.trim_start().starts_with("0 ")
+}
+
 pub spec fn names_other_version(tag: [u8], payload: [u8]) -> Bool {
   tag == "VERS" and payload.cut('.').0.parse_digits(10) is some(major) and major != 7
 }

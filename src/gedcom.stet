@@ -38,6 +38,9 @@ pub fn process(input: [u8]) -> Outcome {
   claim if result.clean_copy is some(clean_copy) { clean_copy == syntax.clean_copy(input) }
   claim if result.clean_copy is not none { is_report_on(input, result.report) }
 
+  // Tidying would ruin a file that isn't made of lines of bytes.
+  claim if frame.is_utf16(input) or frame.is_binary(input) { result.clean_copy is none }
+
   // No bad line can stop the check.
   claim if result.clean_copy is none { is_other_format(input) and result.report.has_errors() }
 
@@ -55,6 +58,7 @@ fn check_and_copy(input: [u8]) -> Outcome {
 
   claim if succeeds { is_report_on(input, result.report) }
   claim if fails { is_other_format(input) }
+  claim if frame.is_utf16(input) or frame.is_binary(input) { fails }
 
   frame.check_encoding(input)
   var report = Report.new()
