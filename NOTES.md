@@ -25,3 +25,4 @@
 - A missing byte-order mark, or a missing line ending at the end of the file, is added with no warning.
 - Years BCE are leap years as if the calendar's rule had always held, so 1 BCE is one.
 - `--out` may name the input, which is then replaced by its copy.
+- A file isn't text if it has a NUL byte, and begins with neither a byte-order mark nor a level of 0.

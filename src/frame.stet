@@ -25,11 +25,19 @@ spec fn has_other_version(outline: Outline) -> Bool {
 }
 
 pub fn check_encoding(input: [u8]) {
-  claim fails == is_utf16(input)
+  claim fails == (is_utf16(input) or is_binary(input))
 
   starts: [[u8; 2]; 4] = [[0xFF, 0xFE], [0xFE, 0xFF], ['0', 0], [0, '0']]
   if starts.any(start => input.starts_with(start)) {
     fail OtherFormat { line: 1, reason: "this file is UTF-16, and GEDCOM 7 is always UTF-8" }
+  }
+
+  begins_as_tree = input.starts_with("\u{FEFF}") or input.trim_start().starts_with("0 ")
+  if not begins_as_tree and input.has(0) {
+    fail OtherFormat {
+      line: 1,
+      reason: "this file isn't text: if it's an archive, such as GEDZIP, unpack it first",
+    }
   }
 }
 

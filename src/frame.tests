@@ -35,3 +35,9 @@ test "another format gets one error, and no copy" {
   expect problems(wide) == ["1: error: this file is UTF-16, and GEDCOM 7 is always UTF-8"]
   expect gedcom.process(wide).clean_copy is none
 }
+
+test "a tree that has a NUL in it is still checked and copied" {
+  file = each("", "\u{FEFF}") + tree("0 SNOTE a\u{0}b")
+  expect problems(file) == ["4: error: the character U+0000 isn't allowed"]
+  expect gedcom.process(file).clean_copy is not none
+}

@@ -29,7 +29,7 @@ spec fn is_report_on(input: [u8], report: Report) -> Bool {
 }
 
 spec fn is_other_format(input: [u8]) -> Bool {
-  frame.is_utf16(input) or any line in syntax.lines_of(input) {
+  frame.is_utf16(input) or frame.is_binary(input) or any line in syntax.lines_of(input) {
     syntax.fields_of(line) is some(fields) and frame.names_other_version(fields.tag, fields.payload)
   }
 }
