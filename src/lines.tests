@@ -36,6 +36,13 @@ test "an unreadable line is reported, and copied as it is" {
   expect copy_of(file) == file.bytes
 }
 
+test "wrapped text that begins with a zero keeps it" {
+  wrapped = each("01097 Dresden", "0161 496 0000", "02 MAR 1850")
+  file = tree("0 @I1@ INDI\n1 NOTE From the letter:\n{wrapped}")
+  expect copy_of(file) == file.bytes
+  expect problems(file) == ["6: error: can't read this line, which needs a level and a tag"]
+}
+
 test "tags and ids are spelled as the standard says" {
   tag = each("name", "_", "_my", "1ST", "_A-B")
   expect person_problems("1 {tag} x")
