@@ -89,3 +89,20 @@ test "a copy has every line's words in order, and copying it changes nothing" (p
 }
 
 fn essence(line: Str) -> List<Text> { line.words().map(word => word.replace("0", "")) }
+
+table Word | text: Str {
+  zero     | "0"
+  day      | "02"
+  postcode | "01097"
+  year     | "1850"
+  month    | "MAR"
+  town     | "Dresden"
+  capitals | "DRESDEN"
+  id       | "@I1@"
+  gap      | ""
+}
+
+test "text that's wrapped onto its own line loses nothing but spaces" (words: [Word]) {
+  file = tree("0 @I1@ INDI\n1 NOTE From the letter:\n{words.map(word => word.text).join(" ")}")
+  expect copy_of(file).utf8_lossy().words().list() == file.words().list()
+}
