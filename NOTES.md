@@ -26,3 +26,4 @@
 - Years BCE are leap years as if the calendar's rule had always held, so 1 BCE is one.
 - `--out` may name the input, which is then replaced by its copy.
 - A file isn't text if it has a NUL byte, and begins with neither a byte-order mark nor a level of 0.
+- A level's leading zeros are dropped only if it's below 10 and has a standard or an extension tag after it. Any other such line may be wrapped text, as `01097 Dresden` is, so it counts as unreadable and is copied as it is.

@@ -253,6 +253,12 @@ pub fn Kind.standard_tag(self) -> Str {
 
 pub fn Kind.is_record(self) -> Bool { @term.starts_with("record-") }
 
+pub const standard_tags: Set<List<u8>> =
+  Set.of(Kind.all.map(kind => copy kind.standard_tag().bytes) + [copy "CONT".bytes])
+
+// Tells a tag from an ordinary word, where a line may be text that was wrapped.
+pub fn is_recognized(tag: [u8]) -> Bool { standard_tags.has(tag) or tag.starts_with("_") }
+
 test "each kind is named after its term" {
   for kind in Kind.all {
     expect kind.name == kind.term.lower_ascii().replace("-", "_")

@@ -1,5 +1,6 @@
 // Reads a file's lines, and prints them again. Nothing here knows what a tag means, so the copy
 // can't depend on whether a value was understood.
+import ./kinds
 import ./report { Report }
 import ./syntax { Fields }
 
@@ -139,6 +140,13 @@ fn parse(bytes: [u8]) -> Content {
   number = digits.parse_digits(10) else return :unreadable(bytes, none)
   level = Size.of(number) else return :unreadable(bytes, none)
   line = parse_after_level(level, rest) else return :unreadable(bytes, level)
+
+  // In wrapped text such as 01097 Dresden, the zero isn't layout, so the copy mustn't drop it.
+  is_padded = digits != "{level}".bytes
+  if is_padded and not (level < 10 and kinds.is_recognized(line.tag)) {
+    return :unreadable(bytes, level)
+  }
+
   :line(line)
 }
 

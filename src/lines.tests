@@ -17,6 +17,13 @@ test "layout is mended, with one warning for each habit" {
   ]
 }
 
+test "a small level's leading zeros are mended before any tag" {
+  line = each("2 LANG en", "2 CONT b", "2 _X b")
+  file = tree("0 @I1@ INDI\n1 NOTE a\n00{line}")
+  expect copy_of(file) == tree("0 @I1@ INDI\n1 NOTE a\n{line}").bytes
+  expect problems(file).all(found => found.contains(": warning: "))
+}
+
 test "a payload keeps its spaces and escapes" {
   file = tree("0 @I1@ INDI\n1 NOTE   two spaces \n2 CONT\n2 CONT  \n2 CONT @@ann, ann@example.org")
   expect problems(file) == []
@@ -37,7 +44,7 @@ test "an unreadable line is reported, and copied as it is" {
 }
 
 test "wrapped text that begins with a zero keeps it" {
-  wrapped = each("01097 Dresden", "0161 496 0000", "02 MAR 1850")
+  wrapped = each("01097 Dresden", "0161 496 0000", "02 MAR 1850", "0123 CITY ROAD")
   file = tree("0 @I1@ INDI\n1 NOTE From the letter:\n{wrapped}")
   expect copy_of(file) == file.bytes
   expect problems(file) == ["6: error: can't read this line, which needs a level and a tag"]

@@ -1,5 +1,6 @@
-// What a file's bytes say, for the claims. None of this is built, and it shares nothing with the
-// code in lines.stet that it judges.
+// What a file's bytes say, for the claims. None of this is built, and it shares only the list of
+// tags with the code in lines.stet that it judges.
+import ./kinds
 
 pub spec data Fields { level: Int, xref: List<u8>?, tag: List<u8>, payload: List<u8> }
 
@@ -57,7 +58,14 @@ pub spec fn fields_of(line: [u8]) -> Fields? {
     Fields { level, xref: none, tag: first_word(rest), payload: after_word(rest) }
   }
 
-  if is_readable(fields) { fields } else { none }
+  if is_readable(fields) and not has_zeros_to_keep(line, fields) { fields } else { none }
+}
+
+// Leading zeros are layout only in a level below 10 that's followed by a tag, and not by any word.
+spec fn has_zeros_to_keep(line: [u8], fields: Fields) -> Bool {
+  is_tag = kinds.standard_tags.has(fields.tag) or fields.tag.starts_with("_")
+  first_word(line[line.skip(0, blanks)..]) != signed_decimal(fields.level)
+    and (fields.level >= 10 or not is_tag)
 }
 
 spec fn is_readable(fields: Fields) -> Bool {
