@@ -128,3 +128,11 @@ test "a tag's place chooses among its declarations" {
   expect problems(declaring(["_X {standard}/AGE", "_X urn:x"], "1 _X old"))
     == ["8: warning: _X under INDI could mean more than one of its declarations"]
 }
+
+test "a tag that's both a family and the link to one still has its links checked" {
+  file =
+    declaring(["_X {standard}/record-FAM", "_X {standard}/FAMS"], "1 _X @F1@\n0 @F1@ _X\n1 MARR Y")
+  expect problems(file).filter(found => found.contains(": error: ")) == [
+    "8: error: one-way link: INDI @I1@ has _X to _X @F1@ (line 9), which has no HUSB or WIFE back",
+  ]
+}
