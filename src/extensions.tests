@@ -136,3 +136,54 @@ test "a tag that's both a family and the link to one still has its links checked
     "8: error: one-way link: INDI @I1@ has _X to _X @F1@ (line 9), which has no HUSB or WIFE back",
   ]
 }
+
+// Structures that can't be in each other's places, with the start of a line that has each one.
+table Alias | term: Str      | start: Str {
+  person    | "record-INDI"  | "0 @I2@ INDI"
+  family    | "record-FAM"   | "0 @F1@ FAM"
+  note      | "record-SNOTE" | "0 @N1@ SNOTE"
+  spouse    | "FAMS"         | "1 FAMS"
+  adoption  | "ADOP-FAMC"    | "2 FAMC"
+  child     | "CHIL"         | "1 CHIL"
+  time      | "TIME"         | "3 TIME"
+}
+
+// Has two-way links, one-way links and a wrong time.
+const aliased = """
+  1 FAMS @F1@
+  1 FAMC @F1@
+  1 SNOTE @N1@
+  1 BIRT
+  2 DATE 1900
+  3 TIME 25:00
+  0 @I2@ INDI
+  1 FAMS @F1@
+  1 ADOP
+  2 FAMC @F1@
+  0 @F1@ FAM
+  1 WIFE @I1@
+  1 CHIL @I1@
+  0 @N1@ SNOTE Hi
+  """
+
+fn faulty_lines(file: Str) -> List<Text> {
+  problems(file)
+    .filter(found => not found.contains("stands for the standard"))
+    .map(found => found.words().list()[..2].join(" "))
+}
+
+test "a tag that stands for a different structure in each place is checked as that one" {
+  (first, second) = (each(Alias.all), each(Alias.all))
+
+  // One place can't tell two records apart.
+  if first == second or [first, second].all(alias => alias.start.starts_with("0")) { return }
+
+  var records = copy aliased
+  for alias in [first, second] {
+    records = records.replace(alias.start, "{alias.start.cut_last(' ').0} _X")
+  }
+
+  declarations: List<Text> = [first, second].map(alias => "_X {standard}/{alias.term}")
+  expect faulty_lines(declaring([declarations[0], declarations[1]], records))
+    == ["13: error:", "15: error:", "17: warning:"]
+}
