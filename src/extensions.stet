@@ -1,7 +1,5 @@
 // Checks each use of an extension tag against the header's declarations, and the place that it's
 // in.
-import ./grammar
-import ./kinds { Kind }
 import ./lines
 import ./outline { Id }
 import ./report { Report }
@@ -53,11 +51,14 @@ fn uses_in(tree: Tree, id: Id) -> List<(Text, Use)> {
 
 fn doubt_about(tree: Tree, id: Id, tag: Str, use: Use) -> Text? {
   if not tree.schema.declares(tag) { return "isn't declared in the header's SCHMA" }
-  if tree.schema.is_ambiguous(tag, use) { return "could mean more than one of its declarations" }
+  site = tree.site(tree.node(id))
+  if tree.schema.is_ambiguous(tag, use, site) {
+    return "could mean more than one of its declarations"
+  }
+
   if use is not :structure { return none }
 
   kind = try tree.kind(id)
-  parent: Kind? = if tree.node(id).parent is some(above) { try tree.kind(above) } else { none }
-  if grammar.kind_of(kind.standard_tag(), parent) != kind { return none }
+  if not site.is_home_of(kind) { return none }
   "stands for the standard {kind.standard_tag()}, which more programs would understand"
 }

@@ -187,3 +187,9 @@ test "a tag that stands for a different structure in each place is checked as th
   expect faulty_lines(declaring([declarations[0], declarations[1]], records))
     == ["13: error:", "15: error:", "17: warning:"]
 }
+
+test "a tag is still ambiguous where two of its meanings could be" {
+  (one, other) = each(("FAMS", "SEX"), ("FAMS", "later"), ("AGE", "TIME"))
+  expect problems(declaring(["_X {standard}/{one}", "_X {standard}/{other}"], "1 _X a"))
+    == ["8: warning: _X under INDI could mean more than one of its declarations"]
+}

@@ -2,6 +2,7 @@
 import ./dates { Calendar }
 import ./formats
 import ./frame
+import ./grammar
 import ./kinds { Kind }
 import ./outline { Node, Outline }
 import ./report { Report }
@@ -25,6 +26,18 @@ table can_be(meaning: Meaning, use: Use) -> Bool {
   :enumeration_value | :enumeration_value               => true
   :date_word(_)      | :date_word                       => true
   _                  | _                                => false
+}
+
+// Where a structure sits. Its parent may have no kind.
+pub type Site = top | under(Kind?)
+
+// Says whether the standard itself puts this kind of structure here.
+pub fn Site.is_home_of(self, kind: Kind) -> Bool {
+  match self {
+    :top => grammar.kind_of(kind.standard_tag(), none) == kind
+    :under(some(parent)) => grammar.kind_of(kind.standard_tag(), parent) == kind
+    :under(none) => false
+  }
 }
 
 // A tag may be declared with several URIs, if its place shows which one is meant.
@@ -75,11 +88,31 @@ fn Schema.meanings(self, tag: Str, use: Use) -> List<Meaning> {
 
 pub fn Schema.allows(self, tag: Str, use: Use) -> Bool { not @meanings(tag, use).is_empty() }
 
-pub fn Schema.is_ambiguous(self, tag: Str, use: Use) -> Bool { @meanings(tag, use).size > 1 }
+// Records are at level 0, and other structures below it. Among standard structures, one that's at
+// home here wins, but an unfamiliar one could belong anywhere.
+fn Schema.meanings_at(self, tag: Str, site: Site) -> List<Meaning> {
+  on_level = preferring(@meanings(tag, :structure), kind => kind.is_record() == (site is :top))
+  if on_level.has(:unfamiliar) {
+    on_level
+  } else {
+    preferring(on_level, kind => site.is_home_of(kind))
+  }
+}
 
-// Returns the standard structure that an extension tag stands for, if there's just one.
-pub fn Schema.kind_of(self, tag: Str) -> Kind? {
-  if @meanings(tag, :structure) is [:structure(kind)] { kind } else { none }
+// Leaves out the standard structures that don't fit, unless nothing would be left.
+fn preferring(meanings: [Meaning], fits: fn(Kind) -> Bool) -> List<Meaning> {
+  fitting = meanings.filter(meaning => if meaning is :structure(kind) { fits(kind) } else { true })
+  if fitting.is_empty() { meanings } else { fitting }
+}
+
+pub fn Schema.is_ambiguous(self, tag: Str, use: Use, site: Site) -> Bool {
+  meanings = if use is :structure { @meanings_at(tag, site) } else { @meanings(tag, use) }
+  meanings.size > 1
+}
+
+// Returns the standard structure that an extension tag stands for here, if there's just one.
+pub fn Schema.kind_of(self, tag: Str, site: Site) -> Kind? {
+  if @meanings_at(tag, site) is [:structure(kind)] { kind } else { none }
 }
 
 // Replaces each tag that stands for a standard calendar or month with that one's own name.

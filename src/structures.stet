@@ -4,7 +4,7 @@ import ./kinds { Kind }
 import ./lines
 import ./outline { Id, Node, Outline }
 import ./report { Report }
-import ./schema { Schema }
+import ./schema { Schema, Site }
 
 // An outline whose tags have been given their meanings. A structure has no kind if it's an
 // unfamiliar extension, is out of place, or is inside one of those.
@@ -14,13 +14,23 @@ pub fn Tree.node(self, id: Id) -> read Node { @outline.nodes[id] }
 
 pub fn Tree.kind(self, id: Id) -> Kind? { @kinds[Int(id)] }
 
+pub fn Tree.site(self, node: Node) -> Site {
+  if node.parent is some(id) { :under(@kind(id)) } else { :top }
+}
+
 // As `kind` does, for any number.
 pub spec fn Tree.kind_at(self, at: Int) -> Kind? { @kinds.get(at) else none }
+
+spec fn Tree.declared_kind(self, node: Node) -> Kind? {
+  opaque
+  site: Site = if node.parent is some(id) { :under(@kind_at(Int(id))) } else { :top }
+  @schema.kind_of(node.line.tag, site)
+}
 
 // A standard tag means what the grammar says under its parent, and any other what the header says.
 spec fn Tree.is_classified_at(self, at: Int, node: Node) -> Bool {
   tag = node.line.tag
-  if not lines.is_standard_tag(tag) { return @kind_at(at) == @schema.kind_of(tag) }
+  if not lines.is_standard_tag(tag) { return @kind_at(at) == @declared_kind(node) }
   above = node.parent else return @kind_at(at) == grammar.kind_of(tag, none)
   parent = @kind_at(Int(above)) else return @kind_at(at) is none
   @kind_at(at) == grammar.kind_of(tag, parent)
@@ -42,7 +52,6 @@ pub fn classify(take outline: Outline, edit report: Report) -> Tree {
     invariant every k in 0..at {
       tree.is_classified_at(k, tree.outline.nodes[k])
         and (tree.outline.nodes[k].parent is none
-          or not lines.is_standard_tag(tree.outline.nodes[k].line.tag)
           or (tree.outline.nodes[k].parent is some(p) and Int(p) < k))
     }
 
@@ -55,7 +64,7 @@ pub fn classify(take outline: Outline, edit report: Report) -> Tree {
 
 fn Tree.find_kind(self, node: Node, edit report: Report) -> Kind? {
   tag = node.line.tag
-  if not lines.is_standard_tag(tag) { return @schema.kind_of(tag) }
+  if not lines.is_standard_tag(tag) { return @schema.kind_of(tag, @site(node)) }
 
   // Inside an unfamiliar extension, a standard tag means whatever the extension says that it does.
   parent: Kind? = if node.parent is some(id) { try @kind(id) } else { none }
