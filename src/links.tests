@@ -59,6 +59,14 @@ test "a link on a line that can't be read doesn't count" {
   ]
 }
 
+test "a record whose first line is mistyped doesn't answer for the one before it" {
+  people = "0 @I1@ INDI\n1 SEX F\n0@I2@ INDI\n1 SEX M\n1 FAMS @F1@"
+  expect problems(tree("{people}\n0 @F1@ FAM\n1 WIFE @I1@")) == [
+    "6: error: can't read this line, which needs a level and a tag",
+    "10: error: one-way link: FAM @F1@ has WIFE to INDI @I1@ (line 4), which has no FAMS back",
+  ]
+}
+
 test "links are still checked after a bad line" {
   found = problems(tree("0 @I1@ INDI\noops\n4 NAME Ann\n1 FAMC @F1@\n0 @F1@ FAM\n1 MARR Y"))
   expect found.size == 3 and found[2].starts_with("7: error: one-way link: INDI @I1@")
