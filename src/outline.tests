@@ -61,3 +61,23 @@ test "a parent is the nearest earlier line that's one level up" (steps: [u8]) {
 
   expect parents(file) == expected
 }
+
+test "no line gets another parent because the start of its own is mistyped" {
+  written = "0 @I1@ INDI\n1 BIRT\n2 DATE 1900\n1 ADOP\n2 FAMC @F1@\n1 _X\n2 _Y\n"
+    + "0 @F1@ FAM\n1 CHIL @I1@\n0 @X1@ _Z\n1 _W\n0 @N1@ SNOTE ann@example.org\n1 LANG en"
+  right = parents(written)
+  for line in written.lines() {
+    (level, rest) = (line[..1], line[2..])
+    var slips: List<Text> = ["{level}{rest}", line.replace(" ", "\t"), " {level}\t{rest}"]
+
+    // An id shows that a line is at level 0, whatever has become of its level.
+    if level == "0" {
+      slips.append(["{rest}", "O {rest}", "\u{FEFF}{line}", "0\u{A0}{rest}"])
+    }
+
+    for slip in slips {
+      found = parents(written.replace(line, slip))
+      expect (slip, found.filter(pair => not right.has(pair))) == (slip, [])
+    }
+  }
+}
