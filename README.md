@@ -28,7 +28,7 @@ The copy is the same lines in the same order, with a byte-order mark and LF endi
 
 These are only warnings: layout that the copy mends; an empty structure; a range that runs backward; a later 7.x version; an extension tag that's undeclared, ambiguous, declared twice or standing in for a standard tag; two HUSB or two WIFE lines; an event that names several families, or one that doesn't list the child; and a one-way link that an extension has put in a new place.
 
-After a bad line, checking goes on. A line with no level is passed over. If a line has a level but no tag, or skips a level, checking resumes at the next line whose parent is known, and the lines between aren't checked. So mend such lines first, and run it again.
+After a bad line, checking goes on. A line with no level is passed over. If a line has a level but no tag, skips a level, or is mistyped as `0@I2@ INDI` is, checking resumes at the next line whose parent is known, and the lines between aren't checked. So mend such lines first, and run it again.
 
 ## What's left out
 - GEDZIP archives, other versions of GEDCOM, and any extension's own rules. No URI is fetched.
@@ -44,7 +44,7 @@ These are proved for any input, on runs that finish. That a run never panics or 
 - **One-way links.** Each link between a person and a family that the other record doesn't answer gets a finding on its own line, which names both records. It's an error for a record's own link, and otherwise a warning. The link check reports nothing else, whatever anyone's sex or number of parents or families. FAMS, FAMC, HUSB, WIFE and CHIL are all proved to count, and so is FAMC under BIRT, CHR, ADOP or SLGC.
   - This covers lines that have a place in the tree, and pointers that lead to a record of the right kind. Reporting other pointers, and following misspelled ones, are only tested.
   - That no other standard tag counts as a link is only tested, and so is reading what the header declares an extension tag to be.
-- **Bad lines.** Each unreadable line is an error with its own number. So is a line that skips a level right after a structure's own line. Whatever came before it, a line other than CONT has a place in the tree if it's at level 0 or its parent has one, and it's under the parent that the levels give it. That the checks other than links then go on is only tested.
+- **Bad lines.** Each unreadable line is an error with its own number. So is a line that skips a level right after a structure's own line. Whatever came before it, a line other than CONT has a place in the tree if it's at level 0 or its parent has one, and it's under the parent that the levels give it. Guessing a mistyped line's level is only tested, and so is that the checks other than links then go on.
 - **Only another format is refused:** a file gets no copy if it begins as UTF-16 does, or has a NUL byte and doesn't begin as a tree does. Any other goes without one only if it has a VERS line whose major version isn't 7. Either way it has an error. That the header's GEDC.VERS decides this is only tested.
 - **The command** checks all of the named file, or of standard input, and passes each finding to standard error. Unless it can't read the input or write the copy, it exits with 0 if there are no errors and with 1 if there are. With 0 or 1, and neither `--check` nor `--out`, standard output is exactly the copy, if there is one. With `--out`, the copy is handed to the one function that can write a file. What's then in that file is only tested, and so are how a finding is laid out, the order of the findings, and the meaning of the options.
 

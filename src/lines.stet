@@ -121,8 +121,9 @@ pub spec fn Line.fields(self) -> Fields {
 pub spec fn Content.is_read_from(self, bytes: [u8]) -> Bool {
   match self {
     :line(line) => syntax.fields_of(bytes) == line.fields()
-    :unreadable(kept, level) =>
-      syntax.fields_of(bytes) is none and kept == bytes and level == syntax.level_of(bytes)
+    :unreadable(kept, level) => syntax.fields_of(bytes) is none
+      and kept == bytes
+      and level == (syntax.level_of(bytes) else apparent_level(bytes))
   }
 }
 
@@ -137,8 +138,8 @@ fn parse(bytes: [u8]) -> Content {
   claim result.is_read_from(bytes)
 
   (digits, rest) = first_word(bytes[bytes.skip(0, indentation)..])
-  number = digits.parse_digits(10) else return :unreadable(bytes, none)
-  level = Size.of(number) else return :unreadable(bytes, none)
+  number = digits.parse_digits(10) else return :unreadable(bytes, apparent_level(bytes))
+  level = Size.of(number) else return :unreadable(bytes, apparent_level(bytes))
   line = parse_after_level(level, rest) else return :unreadable(bytes, level)
 
   // In wrapped text such as 01097 Dresden, the zero isn't layout, so the copy mustn't drop it.
@@ -148,6 +149,32 @@ fn parse(bytes: [u8]) -> Content {
   }
 
   :line(line)
+}
+
+// Returns the level that a mistyped line such as 0@I2@ INDI or 1DEAT was meant to have, so that
+// what's under it isn't taken for part of the structure before it.
+fn apparent_level(bytes: [u8]) -> Size? {
+  // Ordinary wrapped text has none.
+  claim result is none
+    or bytes.has('@')
+    or (bytes.trim_start().first() is some(first) and first.is_digit())
+
+  // Only a record has an id.
+  (_, after_sign) = bytes.cut('@')
+  if after_sign is some(rest)
+      and rest.cut('@') is (id, some(after_id))
+      and not id.has(' ')
+      and begins_with_tag(after_id) {
+    return 0
+  }
+
+  text = bytes.trim_start()
+  end = text.find_where(byte => not byte.is_digit()) else text.size
+  if begins_with_tag(text[end..]) { Size.of(try text[..end].parse_digits(10)) } else { none }
+}
+
+fn begins_with_tag(bytes: [u8]) -> Bool {
+  bytes.words().first() is some(word) and kinds.is_recognized(word)
 }
 
 fn parse_after_level(level: Size, bytes: [u8]) -> Line? {

@@ -23,7 +23,15 @@ test "the lines under a bad one get no other parent" {
 }
 
 test "a line with no level is passed over" {
-  expect parents("0 A\n1 B\nwrapped text\n2 C") == [">A", "A>B", "B>C"]
+  wrapped = each(
+    "wrapped text",
+    "1st son",
+    "0.5 acres",
+    "DATE unknown",
+    "see @I2@ for more",
+    "a@b.org or c@ NOTE",
+  )
+  expect parents("0 A\n1 B\n{wrapped}\n2 C") == [">A", "A>B", "B>C"]
 }
 
 test "a skipped level is one error, and its lines are still copied" {
