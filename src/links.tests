@@ -44,6 +44,11 @@ test "a misspelled link is an error, but still needs an answer and is one" {
   expect problems(tree("{start}\n1 MARR Y")).any(found => found.starts_with("5: error: one-way"))
 }
 
+test "a link with an extra space before its pointer is an error, but still answers" {
+  expect pair("FAMS  @F1@", "WIFE @I1@")
+    == ["5: error: FAMS in INDI @I1@ has more than one space before @F1@"]
+}
+
 test "if two people share an id, the family answers only the first" {
   person = "0 @I1@ INDI\n1 FAMS @F1@"
   expect problems(tree("{person}\n{person}\n0 @F1@ FAM\n1 WIFE @I1@")) == [
