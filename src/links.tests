@@ -260,3 +260,17 @@ test "no family whose links go both ways is an error" (statements: [Statement], 
 
   expect blamed_in(written(both_ways, sexes)) == []
 }
+
+test "spaces around pointers don't change which links are one-way" (
+  statements: [Statement],
+  before: Few,
+  after: Few,
+) {
+  file = written(statements, [:female, :male, :other])
+  spaced = file.map(((line, stated)) => {
+    padded = line.replace(" @", " {" ".repeat(before)}@") + " ".repeat(after)
+    (if stated is none { line } else { padded }, stated)
+  })
+
+  expect blamed_in(spaced).filter(found => found.contains("one-way")) == blamed_in(file)
+}
