@@ -16,7 +16,7 @@
 
 ## Other rules
 - If two records share an id, that's an error, and pointers lead to the first.
-- A pointer that's misspelled, or has spaces after it, is an error, but is still followed.
+- A pointer with a misspelled id, or with extra spaces before or after it, is an error, but is still followed. One that lacks an @ isn't followed.
 - Nothing is reported as a missing child of a structure that has an unreadable line under it. A family link on such a line doesn't count, so its other end is reported as one-way.
 - A line with no level ends no structure, unless it's plainly a mistyped one. With an id and a tag, as in `O @I2@ INDI`, it's taken to be at level 0, and with a number run into a tag, as in `1DEAT`, at that level.
 - Several lines in a row that have no parent are one error, on the first of them.

@@ -15,7 +15,17 @@ pub data Line { level: Size, xref: Str?, tag: Str, payload: [u8] }
 pub fn Line.pointer(self) -> Str? {
   claim if is_xref(@payload) and @tag != "CONT" { result is some(xref) and xref.bytes == @payload }
 
-  text = try @payload.trim_end().utf8()
+  if @payload.starts_with("@") { @spaced_pointer() } else { none }
+}
+
+// Also allows spaces before it. That's only for a line that has to hold a pointer, since any other
+// may hold text that begins with a space.
+pub fn Line.spaced_pointer(self) -> Str? {
+  claim if is_xref(@payload.trim()) and @tag != "CONT" {
+    result is some(xref) and xref.bytes == @payload.trim()
+  }
+
+  text = try @payload.trim().utf8()
   is_pointer = text.size > 2
     and text.starts_with("@")
     and text.ends_with("@")

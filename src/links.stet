@@ -38,7 +38,7 @@ fn Side.opposite(self) -> Side {
 spec fn points(tree: Tree, pointer: Id, from: Id, to: Id) -> Bool {
   tree.outline.nodes.get(Int(pointer)) is some(node)
     and node.record == from
-    and node.line.pointer() is some(xref)
+    and node.line.spaced_pointer() is some(xref)
     and records.leads_to(tree, xref, to)
 }
 

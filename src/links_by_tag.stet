@@ -37,6 +37,42 @@ pub proof fn standard_links_count(tree: Tree, spelling: Spelling, parent: Id, li
   require link.is_own == (spelling.event is none)
 
   claim is_link(tree, link) by {
+    record_has_kind(tree, from, spelling.record)
+    record_has_kind(tree, to, spelling.target)
+    pointer_has_kind(tree, spelling, from, parent, link.pointer)
+    cases spelling
+  }
+}
+
+proof fn record_has_kind(tree: Tree, record: Id, tag: Str) {
+  require tree.is_classified(), is_tagged(tree, record, tag, none)
+  claim if tag == "INDI" { tree.kind_at(Int(record)) == :record_indi }
+  claim if tag == "FAM" { tree.kind_at(Int(record)) == :record_fam }
+
+  tags_mean()
+}
+
+table kind_spelled(spelling: Spelling) -> Kind {
+  :spouse                        => :fams
+  :born                          => :indi_famc
+  :birth or :baptism or :sealing => :famc
+  :adoption                      => :adop_famc
+  :husband                       => :fam_husb
+  :wife                          => :fam_wife
+  :child                         => :chil
+}
+
+proof fn pointer_has_kind(tree: Tree, spelling: Spelling, record: Id, parent: Id, pointer: Id) {
+  require tree.is_classified(), is_tagged(tree, record, spelling.record, none)
+  require if spelling.event is some(event) {
+    is_tagged(tree, parent, event, record)
+  } else {
+    parent == record
+  }
+
+  require is_tagged(tree, pointer, spelling.tag, parent)
+
+  claim tree.kind_at(Int(pointer)) == kind_spelled(spelling) by {
     tags_mean()
     cases spelling
   }

@@ -66,7 +66,7 @@ pub fn index(tree: Tree, edit report: Report) -> Records {
 // Returns the record that a structure points to, if that's of the kind that it should be.
 pub fn Records.target(self, tree: Tree, id: Id) -> Id? {
   :pointer(record_tag) = (try tree.kind(id)).payload else return none
-  target = try @by_xref.get(try tree.node(id).line.pointer())
+  target = try @by_xref.get(try tree.node(id).line.spaced_pointer())
   kind = try tree.kind(target)
   if kind.is_record() and kind.standard_tag() == record_tag { target } else { none }
 }
@@ -106,6 +106,7 @@ fn Records.pointer_problem(self, tree: Tree, id: Id) -> Text? {
   payload = tree.kind(id)?.payload
   pointer = node.line.pointer() else {
     some(:pointer(record_tag)) = payload else return none
+    if node.line.spaced_pointer() is some(xref) { return "has more than one space before {xref}" }
     return "has to point to a record of type {record_tag}, or to {void}"
   }
 

@@ -26,6 +26,10 @@ test "text that begins with @ has to double it" {
   expect person_problems("1 NOTE a\n2 CONT @I1@") == ["6: {unescaped}"]
 }
 
+test "after a space, what looks like a pointer is text" {
+  expect person_problems("1 NOTE  @I9@") == []
+}
+
 test "a pointer with a space after it is an error, but is still followed" {
   expect person_problems("1 ALIA @I2@ \n0 @I2@ INDI\n1 SEX U")
     == ["5: error: \"@I2@ \" isn't an id, which is A-Z, 0-9 and _ between @ signs"]
