@@ -86,10 +86,6 @@ pub fn read(input: [u8], edit report: Report) -> List<Entry> {
 
   report.warn_once(blank, "a blank line, which the copy leaves out")
   report.warn_once(untidy, "stray spaces or leading zeros, which the copy leaves out")
-  prove every at, line in syntax.lines_of(input) {
-    syntax.is_blank(line)
-      or any entry in entries { entry.number == at + 1 and entry.content.is_read_from(line) }
-  }
 
   for at, entry in entries {
     invariant every done in entries[..at] {

@@ -40,7 +40,6 @@ pub proof fn standard_links_count(tree: Tree, spelling: Spelling, parent: Id, li
     record_has_kind(tree, from, spelling.record)
     record_has_kind(tree, to, spelling.target)
     pointer_has_kind(tree, spelling, from, parent, link.pointer)
-    cases spelling
   }
 }
 
@@ -48,8 +47,6 @@ proof fn record_has_kind(tree: Tree, record: Id, tag: Str) {
   require tree.is_classified(), is_tagged(tree, record, tag, none)
   claim if tag == "INDI" { tree.kind_at(Int(record)) == :record_indi }
   claim if tag == "FAM" { tree.kind_at(Int(record)) == :record_fam }
-
-  tags_mean()
 }
 
 table kind_spelled(spelling: Spelling) -> Kind {
@@ -72,10 +69,7 @@ proof fn pointer_has_kind(tree: Tree, spelling: Spelling, record: Id, parent: Id
 
   require is_tagged(tree, pointer, spelling.tag, parent)
 
-  claim tree.kind_at(Int(pointer)) == kind_spelled(spelling) by {
-    tags_mean()
-    cases spelling
-  }
+  claim tree.kind_at(Int(pointer)) == kind_spelled(spelling) by { tags_mean() }
 }
 
 // The prover can only look things up in the grammar's tables by constants.
