@@ -5,6 +5,10 @@
 - **Is a family with two HUSB lines, or two WIFE lines, an error?** The standard allows one of each, whatever the partners' sex, but the spec says that same-sex partners are never an error. So it's a warning, and both links are checked.
 - **Must a family point back to a FAMC under an event, such as an adoption?** The standard doesn't ask for that. The spec wants every one-way link reported, and no adoption treated as an error, so it's a warning. So is one event that names several families.
 - **Is an extension tag that's declared as a family link still one in a new place, such as under BAPM?** Yes, anywhere in a person's or a family's record. It's treated as an event's FAMC is: a warning if the other record doesn't answer it, and never an answer itself.
+- **Does an adoption's FAMC answer the family's CHIL?** No. The standard wants the child's own `1 FAMC` too, so a CHIL without one is an error, as for any other child. It could be a warning.
+- **Should `--out` replace a file when the input is empty, or is text that isn't a tree?** It does, and exits with 1. So `gedcheck -o tree.ged` with nothing on standard input empties tree.ged. It could instead save nothing unless there's a header, or unless there are no errors.
+- **Is a level believed when the rest of its line suggests another?** Yes. After `1 @I2@ INDI`, that person's lines count as the previous record's, and wrapped text such as `0 children` ends its record. Each is an error, but the findings on links near it can be wrong until it's mended. The tool could guess instead.
+- **May an extension put a standard structure anywhere?** Yes. A tag that's declared as SEX passes at level 0, and one that's declared as DATE passes as a value of SEX. Those could be warnings.
 
 ## Rules that must always hold
 1. Every one-way family link is reported, with both records named, and a two-way link never is.
