@@ -110,6 +110,44 @@ test "a GEDZIP archive isn't ruined by cleaning it in place" with scenarios {
   })
 }
 
+fn refusal_of(name: Str) -> CommandResult {
+  CommandResult {
+    exit_code: 1,
+    stderr: "{name}:1: error: this file isn't a GEDCOM tree: it has no header and no record\n"
+      + "{name}: 1 error, 0 warnings\n",
+  }
+}
+
+test "an empty input isn't saved over a tree" with scenarios {
+  with_tool(() => {
+    result = run_command("-o good.ged", input: "")
+    expect read_file("good.ged") == good()
+    expect result == refusal_of("-")
+  })
+}
+
+test "a letter isn't printed, saved over a tree or saved as a new file" with scenarios {
+  with_tool(() => {
+    write_file("letter.txt", "Dear Ann,\n\nThe census gives her\n0 children on\n2 APR 1911.\n")
+    for options in ["-o good.ged", "-o new.ged", "--check", ""] {
+      result = run_command("letter.txt {options}")
+      expect read_file("good.ged") == good() and read_file("new.ged") is none
+      expect result == refusal_of("letter.txt")
+    }
+  })
+}
+
+test "a branch with no header or trailer is still checked, copied and saved" with scenarios {
+  with_tool(() => {
+    branch = "Here is the branch:\n0 @I1@ INDI\n1 FAMC @F1@\n0 @F1@ FAM\n1 MARR Y\n"
+    result = run_command("", input: branch)
+    expect result.exit_code == 1 and result.stdout == "\u{FEFF}{branch}"
+    expect result.stderr.contains("-:3: error: one-way link")
+    expect run_command("-o good.ged", input: branch).exit_code == 1
+    expect read_file("good.ged") == result.stdout
+  })
+}
+
 test "whatever fails, a tree that's cleaned in place is the old one or the new one" with scenarios {
   with_tool(() => check_all_or_nothing("good.ged -o good.ged"))
 }
