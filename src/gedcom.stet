@@ -41,6 +41,9 @@ pub fn process(input: [u8]) -> Outcome {
   // Tidying would ruin a file that isn't made of lines of bytes.
   claim if frame.is_utf16(input) or frame.is_binary(input) { result.clean_copy is none }
 
+  // A copy of anything else could be saved over a tree.
+  claim if not syntax.is_tree(input) { result.clean_copy is none }
+
   // No bad line can stop the check.
   claim if result.clean_copy is none { is_other_format(input) and result.report.has_errors() }
 

@@ -6,6 +6,7 @@ import io
 import printf
 import ./gedcom { Outcome }
 import ./report { Report }
+import ./syntax
 
 // Checks a GEDCOM 7.0 family tree, reports its problems by line, and prints a clean copy.
 data Options {
@@ -98,6 +99,11 @@ fn run(options: Options) -> u8 {
 
   claim if result <= 1 and not options.check {
     write_copy returned _ or any gedcom.process(_) returned checked { checked.clean_copy is none }
+  }
+
+  // Nothing is written unless the input is a tree.
+  claim before write_copy(_, _) {
+    any gedcom.process(checked) returned _ { syntax.is_tree(checked) }
   }
 
   input = io.reader_or_stdin(options.file?.path()).read_all() catch e {

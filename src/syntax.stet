@@ -80,6 +80,19 @@ spec fn is_readable(fields: Fields) -> Bool {
 
 spec fn is_word(bytes: [u8]) -> Bool { bytes.size > 0 and not bytes.has(' ') and is_utf8(bytes) }
 
+// Some line at level 0 is a header, or has an id.
+pub spec fn is_tree(file: [u8]) -> Bool {
+  any line in lines_of(file) {
+    fields_of(line) is some(fields) and is_header_or_record(fields)
+  }
+}
+
+// An id may be misspelled, but it has something between two @ signs.
+pub spec fn is_header_or_record(fields: Fields) -> Bool {
+  has_id = fields.xref is some(xref) and xref.size > 2 and xref.ends_with("@")
+  fields.level == 0 and (fields.tag == "HEAD" or has_id)
+}
+
 // The line as the standard writes it.
 pub spec fn written(fields: Fields) -> [u8] {
   signed_decimal(fields.level)
