@@ -1,12 +1,12 @@
 # Notes
 
 ## Open questions about the spec
+- **Does a faulty id make a file with no header a tree?** A misspelled one does, as in `0 @i1@ INDI`, so long as it has something between two @ signs. `0 @ $5 each` and `0 @I1 INDI` don't, since a refusal loses nothing. Any word that begins with @ could count instead.
 - **Is a copy printed when there are errors?** Yes. It mends layout alone, and keeps each faulty line in its place, since dropping or guessing would lose research. The exit code says whether it's fit to share.
 - **Is a family with two HUSB lines, or two WIFE lines, an error?** The standard allows one of each, whatever the partners' sex, but the spec says that same-sex partners are never an error. So it's a warning, and both links are checked.
 - **Must a family point back to a FAMC under an event, such as an adoption?** The standard doesn't ask for that. The spec wants every one-way link reported, and no adoption treated as an error, so it's a warning. So is one event that names several families.
 - **Is an extension tag that's declared as a family link still one in a new place, such as under BAPM?** Yes, anywhere in a person's or a family's record. It's treated as an event's FAMC is: a warning if the other record doesn't answer it, and never an answer itself.
 - **Does an adoption's FAMC answer the family's CHIL?** No. The standard wants the child's own `1 FAMC` too, so a CHIL without one is an error, as for any other child. It could be a warning.
-- **Should `--out` replace a file when the input is empty, or is text that isn't a tree?** It does, and exits with 1. So `gedcheck -o tree.ged` with nothing on standard input empties tree.ged. It could instead save nothing unless there's a header, or unless there are no errors.
 - **Is a level believed when the rest of its line suggests another?** Yes. After `1 @I2@ INDI`, that person's lines count as the previous record's, and wrapped text such as `0 children` ends its record. Each is an error, but the findings on links near it can be wrong until it's mended. The tool could guess instead.
 - **May an extension put a standard structure anywhere?** Yes. A tag that's declared as SEX passes at level 0, and one that's declared as DATE passes as a value of SEX. Those could be warnings.
 
@@ -17,6 +17,7 @@
 4. The copy loses no line and moves none, so an extension stays under its original parent.
 5. A bad line is reported by its number, and doesn't stop the rest of the file from being checked.
 6. The exit code is 0 only if no error was found.
+7. An input that isn't a tree never makes or changes a file.
 
 ## Other rules
 - If two records share an id, that's an error, and pointers lead to the first.

@@ -1,6 +1,8 @@
 // Checks what every GEDCOM 7 file has: a header with its version, and a trailer.
+import ./lines { Entry, Line }
 import ./outline { Node, Outline }
 import ./report { Report }
+import ./syntax
 
 // The file is in some other format, so checking it or copying it as GEDCOM 7 would only mislead.
 pub data OtherFormat { line: Int, reason: Text }
@@ -39,6 +41,25 @@ pub fn check_encoding(input: [u8]) {
       reason: "this file isn't text: if it's an archive, such as GEDZIP, unpack it first",
     }
   }
+}
+
+pub fn check_is_tree(entries: [Entry]) {
+  claim succeeds == any entry in entries {
+    entry.content is :line(line) and syntax.is_header_or_record(line.fields())
+  }
+
+  if not entries.any(entry => entry.content is :line(line) and is_header_or_record(line)) {
+    fail OtherFormat {
+      line: 1,
+      reason: "this file isn't a GEDCOM tree: it has no header and no record",
+    }
+  }
+}
+
+// A misspelled id counts, but a word with one @, as in "0 @ $5 each", doesn't.
+fn is_header_or_record(line: Line) -> Bool {
+  has_id = line.xref is some(xref) and xref.size > 2 and xref.ends_with("@")
+  line.level == 0 and (line.tag == "HEAD" or has_id)
 }
 
 pub fn header(outline: Outline) -> read Node? {

@@ -1,10 +1,10 @@
 import ./gedcom
-import ./helpers { problems, tree }
+import ./helpers { copy_of, problems, tree }
 
 fn with_version(version: Str) -> Text { "0 HEAD\n1 GEDC\n2 VERS {version}\n0 TRLR\n" }
 
 test "a file has one header, first, and one trailer, last" {
-  expect problems("") == [
+  expect problems("0 @N1@ SNOTE Hi") == [
     "1: error: the file has to begin with 0 HEAD",
     "1: error: the file has no 0 TRLR at its end, so it may have been cut short",
   ]
@@ -34,6 +34,37 @@ test "another format gets one error, and no copy" {
   wide: List<u8> = [0xFF, 0xFE, '0', 0, ' ', 0]
   expect problems(wide) == ["1: error: this file is UTF-16, and GEDCOM 7 is always UTF-8"]
   expect gedcom.process(wide).clean_copy is none
+}
+
+test "a file with no header and no record gets one error, and no copy" {
+  line = each(
+    "",
+    "0 TRLR",
+    "0 INDI",
+    "0 head",
+    "0 HEADS",
+    "1 HEAD",
+    "HEAD",
+    "0HEAD",
+    "1 @I1@ INDI",
+    "0@I1@ INDI",
+    "O @I1@ INDI",
+    "0 @I1@",
+    "0 NOTE @I1@",
+    "0 @ $5 each",
+    "0 @home today",
+    "0 @@ INDI",
+  )
+  file = each("", "\u{FEFF}", "Dear Ann,\n\n") + line
+  expect problems(file)
+    == ["1: error: this file isn't a GEDCOM tree: it has no header and no record"]
+  expect gedcom.process(file).clean_copy is none
+}
+
+test "one header or record, anywhere in a file, makes it a tree" {
+  line = each("0 HEAD", "0 HEAD x", "0 @I1@ INDI", "0 @i-1@ INDI", "0 @X@ _X", "0 @X@ CONT")
+  (above, below) = (each("", "Dear Ann,\n"), each("", "Yours\n"))
+  expect copy_of("{above}{each("", " \t0")}{line}\n{below}") == "{above}{line}\n{below}".bytes
 }
 
 test "a tree that has a NUL in it is still checked and copied" {

@@ -29,9 +29,13 @@ spec fn is_report_on(input: [u8], report: Report) -> Bool {
 }
 
 spec fn is_other_format(input: [u8]) -> Bool {
-  frame.is_utf16(input) or frame.is_binary(input) or any line in syntax.lines_of(input) {
-    syntax.fields_of(line) is some(fields) and frame.names_other_version(fields.tag, fields.payload)
-  }
+  frame.is_utf16(input)
+    or frame.is_binary(input)
+    or not syntax.is_tree(input)
+    or any line in syntax.lines_of(input) {
+      syntax.fields_of(line) is some(fields)
+        and frame.names_other_version(fields.tag, fields.payload)
+    }
 }
 
 pub fn process(input: [u8]) -> Outcome {
@@ -61,11 +65,12 @@ fn check_and_copy(input: [u8]) -> Outcome {
 
   claim if succeeds { is_report_on(input, result.report) }
   claim if fails { is_other_format(input) }
-  claim if frame.is_utf16(input) or frame.is_binary(input) { fails }
+  claim if frame.is_utf16(input) or frame.is_binary(input) or not syntax.is_tree(input) { fails }
 
   frame.check_encoding(input)
   var report = Report.new()
   entries = lines.read(input, edit report)
+  frame.check_is_tree(entries)
   proof flat_map_same(
     entries,
     entry => entry.content.written() + ['\n'],

@@ -85,7 +85,9 @@ table Piece | text: Str {
 }
 
 test "a copy has every line's words in order, and copying it changes nothing" (pieces: [Piece]) {
-  file = pieces.map(piece => piece.text).join("")
+  // Only a tree has a copy.
+  text = pieces.map(piece => piece.text).join("")
+  file = each("0 HEAD\n{text}", "{text}\n0 HEAD")
   clean = copy_of(file)
   expect copy_of(clean) == clean
 
