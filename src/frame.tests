@@ -26,6 +26,13 @@ test "the version is 7.0" {
     == ["3: error: \"{version}\" isn't a version, such as 7.0 or 7.0.14"]
 }
 
+test "GEDCOM's version can't be continued, but a program's can" {
+  file = with_version("7.0\n3 CONT junk")
+  expect problems(file) == ["3: error: VERS can't be continued with CONT"]
+  expect copy_of(file) == file.bytes
+  expect problems(with_version("7.0\n1 SOUR app\n2 VERS 1.0\n3 CONT beta")) == []
+}
+
 test "another format gets one error, and no copy" {
   older = with_version("5.5.1") + "oops\n"
   expect problems(older) == ["3: error: this is GEDCOM 5.5.1, and only 7.0 can be checked"]
