@@ -152,3 +152,13 @@ test "only text may be anything" {
     }
   }
 }
+
+test "only text may be continued" {
+  for place in places {
+    file = place.start
+      + "{place.level + 1} CONT more\n"
+      + needed(rules_under(place.rule.row), place.level + 1, but: "")
+    expected: List<Int> = if place.rule.values == ["text"] { [] } else { [place.start.count("\n")] }
+    expect (file, error_lines(file)) == (file, expected)
+  }
+}
