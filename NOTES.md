@@ -28,6 +28,7 @@
 - What's under a misplaced or misspelled tag is treated as it is in an unfamiliar extension.
 - A layout warning is given once for the file, and a warning about an extension tag once for each parent tag, with a count of the other lines.
 - A missing byte-order mark, or a missing line ending at the end of the file, is added with no warning.
+- The VERS under GEDC is one line, so a CONT under it is an error on the VERS line. The VERS under the header's SOUR is free text.
 - Years BCE are leap years as if the calendar's rule had always held, so 1 BCE is one.
 - `--out` may name the input, which is then replaced by its copy.
 - A file isn't text if it has a NUL byte, and begins with neither a byte-order mark nor a level of 0.

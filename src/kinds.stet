@@ -3,7 +3,8 @@
 pub type Payload =
   | nothing
   | text
-  | flag  // Y, or nothing
+  | one_line  // text that can't be continued
+  | flag      // Y, or nothing
   | pointer(record_tag: Str)
   | one_of(Enumeration)
   | list_of(Enumeration)
@@ -21,7 +22,7 @@ pub type Payload =
   | tag_definition
 
 pub fn Payload.may_be_empty(self) -> Bool {
-  self is :nothing | :text | :flag | :date | :date_period | :age
+  self is :nothing | :text | :one_line | :flag | :date | :date_period | :age
 }
 
 pub type Enumeration =
@@ -44,7 +45,7 @@ pub table Kind   | term: Str        | payload: Payload {
   // The header and the trailer
   head           | "HEAD"           | :nothing
   gedc           | "GEDC"           | :nothing
-  gedc_vers      | "GEDC-VERS"      | :text
+  gedc_vers      | "GEDC-VERS"      | :one_line
   schma          | "SCHMA"          | :nothing
   tag            | "TAG"            | :tag_definition
   head_sour      | "HEAD-SOUR"      | :text
