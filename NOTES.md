@@ -18,6 +18,7 @@
 5. A bad line is reported by its number, and doesn't stop the rest of the file from being checked.
 6. The exit code is 0 only if no error was found.
 7. An input that isn't a tree never makes or changes a file.
+8. What `--out` saves is exactly what would have been printed.
 
 ## Other rules
 - If two records share an id, that's an error, and pointers lead to the first.

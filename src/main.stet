@@ -43,8 +43,16 @@ fn write_copy(out: Path?, clean_copy: [u8]) {
     any io.save_or_print(to, _) returned _ { to == out }
   }
 
-  io.save_or_print(out, add => add(clean_copy))
+  // Wherever it goes, the whole copy is added, once.
+  claim before add_all(bytes, _) { bytes == clean_copy }
+  claim if succeeds { add_all.calls.size == 1 and add_all returned _ }
+
+  io.save_or_print(out, add => add_all(clean_copy, add))
 }
+
+// A claim can't name `add`, so it names this. Since this isn't told where the bytes go, it gives a
+// file the same ones that it's proved to print.
+fn add_all(bytes: [u8], add: fn([u8]) fails io.Error) { add(bytes) }
 
 fn main() -> u8 {
   // Nothing but the copy is saved or printed, apart from the help.

@@ -3,7 +3,7 @@ import server/scenarios {
   CommandResult, check_all_or_nothing, read_file, read_file_bytes, run_command, start_command,
   write_file,
 }
-import ./helpers { tree }
+import ./helpers { copy_of, tree }
 
 fn good() -> Text { tree("0 @I1@ INDI\n1 NAME Ann") }
 
@@ -85,6 +85,30 @@ test "--out saves the copy, or exits with 3" with scenarios {
     expect read_file("copy.ged") == "\u{FEFF}{good()}"
     expect read_file("good.ged") == good()
     expect run_command("good.ged -o nowhere/copy.ged").exit_code == 3
+  })
+}
+
+test "a tree that's cleaned in place has all that would be printed, and reads back" with scenarios {
+  var people = ""
+  for number in 1..=each(150, 2500) { people.add("0 @I{number}@ INDI\n1 NAME Ann /Ng/\n") }
+  file = tree(people.trim_end())
+  with_tool(() => {
+    write_file("tree.ged", file)
+    stderr = "tree.ged: 0 errors, 0 warnings\n"
+    expect run_command("tree.ged -o tree.ged") == CommandResult { stderr }
+    expect read_file("tree.ged") == "\u{FEFF}{file}"
+    expect run_command("tree.ged") == CommandResult { stdout: "\u{FEFF}{file}", stderr }
+  })
+}
+
+test "--out saves just the copy, whatever its bytes" (value: [u8], line: [u8]) with scenarios {
+  file = concat(["0 HEAD\n1 NOTE ", value, "\n", line])
+  out = each("new.ged", "longer.ged", "tree.ged")
+  with_tool(() => {
+    write_file("tree.ged", file)
+    write_file("longer.ged", concat([file, good()]))
+    expect run_command("tree.ged -o {out}").exit_code == 1
+    expect read_file_bytes(out) == concat(["\u{FEFF}", copy_of(file)])
   })
 }
 

@@ -7,12 +7,17 @@ tree() {
   { printf '\357\273\2770 HEAD\n1 GEDC\n2 VERS 7.0\n'; cat; echo '0 TRLR'; } > "$1"
 }
 
-# Each file is laid out cleanly already, so its copy has to be the same.
+# Each file is laid out cleanly already, so its copy has to be the same, printed or saved.
 expect_summary() {
   code=0
   "$PROGRAM" "$1" > out 2> err || code=$?
   [ "$code $(tail -n 1 err)" = "$2 $1: $3" ] || { echo "exit code $code: $(tail -n 1 err)"; exit 1; }
   cmp "$1" out
+
+  code=0
+  "$PROGRAM" "$1" -o saved 2> err || code=$?
+  [ "$code" = "$2" ] || { echo "exit code $code with -o: $(tail -n 1 err)"; exit 1; }
+  cmp out saved
 }
 
 awk 'BEGIN { for (i = 1; i <= 100000; i++) {

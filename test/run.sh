@@ -24,6 +24,15 @@ expect_exit 0 "$PROGRAM" in.ged
 cmp expected out
 expect_text err 'in.ged: 0 errors, 1 warning'
 
+# What's saved is what's printed, even if it isn't UTF-8, has a NUL or ends with spaces.
+printf '0 HEAD\r\n1 NOTE Jos\351\000\033\r\n\377 wrapped \t ' > odd.ged
+expect_exit 1 "$PROGRAM" odd.ged -o saved.ged
+expect_exit 1 "$PROGRAM" odd.ged
+cmp out saved.ged
+
+expect_exit 1 "$PROGRAM" -o new.ged < /dev/null
+[ ! -e new.ged ] || { echo 'an empty input made a file'; exit 1; }
+
 expect_exit 2 "$PROGRAM" missing
 expect_text err 'no such file or folder'
 
