@@ -19,6 +19,7 @@
 6. The exit code is 0 only if no error was found.
 7. An input that isn't a tree never makes or changes a file.
 8. What `--out` saves is exactly what would have been printed.
+9. A repeated or faulty declaration never changes what the header's other declarations mean.
 
 ## Other rules
 - If two records share an id, that's an error, and pointers lead to the first.

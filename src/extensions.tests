@@ -1,4 +1,5 @@
 import ./helpers { copy_of, person_problems, problems }
+import ./gedcom
 
 const standard = "https://gedcom.io/terms/v7"
 
@@ -192,4 +193,94 @@ test "a tag is still ambiguous where two of its meanings could be" {
   (one, other) = each(("FAMS", "SEX"), ("FAMS", "later"), ("AGE", "TIME"))
   expect problems(declaring(["_X {standard}/{one}", "_X {standard}/{other}"], "1 _X a"))
     == ["8: warning: _X under INDI could mean more than one of its declarations"]
+}
+
+test "a link that's declared after a repeated and a malformed declaration is checked" {
+  file = declaring(
+    ["_A https://example.org/a", "_A https://example.org/a", "_B", "_PARTNER {standard}/FAMS"],
+    "1 _PARTNER @F1@\n0 @F1@ FAM\n1 MARR Y",
+  )
+  expect problems(file) == [
+    "6: warning: _A is already declared with this URI",
+    "7: error: TAG can't be \"_B\": it takes an extension tag and a URI",
+    "10: error: one-way link: INDI @I1@ has _PARTNER to FAM @F1@ (line 11), which has no HUSB or WIFE back",
+    "10: warning: _PARTNER under INDI stands for the standard FAMS, which more programs would understand",
+  ]
+}
+
+table Declared | tag: Str | term: Str {
+  spouse       | "_X"     | "FAMS"
+  family       | "_X"     | "record-FAM"
+  child        | "_C"     | "CHIL"
+  month        | "_M"     | "month-FEB"
+  unfamiliar   | "_U"     | "later"
+}
+
+fn Declared.line(self) -> Text { "2 TAG {@tag} {standard}/{@term}\n" }
+
+// Each declaration makes a difference to the findings on these.
+const declared_uses = """
+  0 @I1@ INDI
+  1 _X @F1@
+  1 _U a
+  1 BIRT
+  2 DATE 30 _M 1900
+  0 @F1@ _X
+  1 _C @I1@
+  0 TRLR
+  """
+
+type Slip =
+  | repeated
+  | empty
+  | no_uri
+  | two_words
+  | extra_space
+  | lower_case
+  | not_utf8
+  | wrong_tag
+  | unreadable
+  | wrapped
+
+// Returns a second declaration of this tag, which is repeated or faulty.
+fn Slip.lines(self, declared: Declared) -> List<u8> {
+  tag = declared.tag
+  text = match self {
+    :repeated => declared.line()
+    :empty => "2 TAG\n"
+    :no_uri => "2 TAG {tag}\n"
+    :two_words => "2 TAG {tag} urn:x urn:y\n"
+    :extra_space => "2 TAG {tag}  urn:x\n"
+    :lower_case => "2 TAG {tag.lower_ascii()} urn:x\n"
+    :not_utf8 => return concat(["2 TAG {tag} urn:", [0xE9], "\n"])
+    :wrong_tag => "2 TGA {tag} urn:x\n"
+    :unreadable => "2TAG {tag} urn:x\n"
+    :wrapped => "2 TAG {tag}\nurn:x\n"
+  }
+
+  text.into_bytes()
+}
+
+// Each slip goes before the declaration at its position, or else last.
+data Slipped { slip: Slip, declared: Declared, position: u8 }
+
+test "no repeated or faulty declaration changes what the others mean" (slips: [Slipped]) {
+  var header = copy "0 HEAD\n1 GEDC\n2 VERS 7.0\n1 SCHMA\n".bytes
+  for at in 0..=Declared.all.size {
+    for slipped in slips.filter(each => Int(each.position) % (Declared.all.size + 1) == at) {
+      header.extend(slipped.slip.lines(slipped.declared))
+    }
+
+    if Declared.all.get(at) is some(declared) { header.extend(declared.line()) }
+  }
+
+  end = header.count(byte => byte == '\n')
+  found = gedcom.process(concat([header, declared_uses])).report.findings
+    .filter(finding => finding.line > end and not finding.message.contains("stands for"))
+    .map(finding => "{finding.line - end}: {finding.severity.name}: {finding.message}")
+  expect found.sorted() == [
+    "2: error: one-way link: INDI @I1@ has _X to _X @F1@ (line {end + 6}), which has no HUSB or WIFE back",
+    "5: error: DATE can't be \"30 _M 1900\": that month has no day 30",
+    "7: error: one-way link: _X @F1@ has _C to INDI @I1@ (line {end + 1}), which has no FAMC back",
+  ]
 }
