@@ -208,6 +208,23 @@ test "a link that's declared after a repeated and a malformed declaration is che
   ]
 }
 
+test "a continued declaration doesn't hide the link that a sound one declares" {
+  file = declaring(
+    ["_X {standard}/\n3 CONT FAMS", "_X {standard}/FAMS"],
+    "1 _X @F1@\n0 @F1@ FAM\n1 MARR Y",
+  )
+  expect problems(file).filter(found => found.contains(": error: ")) == [
+    "5: error: TAG can't be continued with CONT",
+    "9: error: one-way link: INDI @I1@ has _X to FAM @F1@ (line 10), which has no HUSB or WIFE back",
+  ]
+}
+
+test "a tag's only declaration counts, even if it's continued" {
+  expect faulty_lines(
+    declaring(["_X {standard}/FAMS\n3 CONT junk"], "1 _X @F1@\n0 @F1@ FAM\n1 MARR Y")
+  ) == ["5: error:", "8: error:"]
+}
+
 table Declared | tag: Str | term: Str {
   spouse       | "_X"     | "FAMS"
   family       | "_X"     | "record-FAM"
