@@ -258,6 +258,9 @@ type Slip =
   | wrong_tag
   | unreadable
   | wrapped
+  | continued
+  | repeated_and_continued
+  | with_id
 
 // Returns a second declaration of this tag, which is repeated or faulty.
 fn Slip.lines(self, declared: Declared) -> List<u8> {
@@ -273,6 +276,9 @@ fn Slip.lines(self, declared: Declared) -> List<u8> {
     :wrong_tag => "2 TGA {tag} urn:x\n"
     :unreadable => "2TAG {tag} urn:x\n"
     :wrapped => "2 TAG {tag}\nurn:x\n"
+    :continued => "2 TAG {tag} urn:\n3 CONT x\n"
+    :repeated_and_continued => "{declared.line()}3 CONT x\n"
+    :with_id => "2 @D@ TAG {tag} urn:x\n"
   }
 
   text.into_bytes()
