@@ -2,6 +2,7 @@
 
 ## Open questions about the spec
 - **Does a faulty id make a file with no header a tree?** A misspelled one does, as in `0 @i1@ INDI`, so long as it has something between two @ signs. `0 @ $5 each` and `0 @I1 INDI` don't, since a refusal loses nothing. Any word that begins with @ could count instead.
+- **Does a declaration that has a CONT or an id declare anything?** It's an error, and is ignored if its tag has a sound declaration. Otherwise it still counts, so that its links are checked, and two such declarations of one tag can make it ambiguous. It could instead never count, as a malformed one doesn't.
 - **Is a copy printed when there are errors?** Yes. It mends layout alone, and keeps each faulty line in its place, since dropping or guessing would lose research. The exit code says whether it's fit to share.
 - **Is a family with two HUSB lines, or two WIFE lines, an error?** The standard allows one of each, whatever the partners' sex, but the spec says that same-sex partners are never an error. So it's a warning, and both links are checked.
 - **Must a family point back to a FAMC under an event, such as an adoption?** The standard doesn't ask for that. The spec wants every one-way link reported, and no adoption treated as an error, so it's a warning. So is one event that names several families.

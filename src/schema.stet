@@ -43,14 +43,17 @@ pub fn Site.is_home_of(self, kind: Kind) -> Bool {
 // A tag may be declared with several URIs, if its place shows which one is meant.
 pub type Schema { by_tag: Map<Text, List<Meaning>> }
 
-// A malformed declaration declares nothing, and is reported with the other values.
+// A malformed declaration declares nothing, and is reported with the other values. One that's
+// faulty but can be read counts only if its tag has no sound one, which it could make ambiguous.
 pub fn read(outline: Outline, edit report: Report) -> Schema {
   var schema = Schema { by_tag: Map() }, seen = Set<(Text, Text)>()
   head = frame.header(outline) else return schema
   declarations = outline.child(head, "SCHMA") else return schema
+  sound_tags = soundly_declared(outline, declarations)
   for id in declarations.children {
     node = outline.nodes[id]
     (tag, uri) = declared_by(node) else continue
+    if is_faulty(node) and sound_tags.has(tag) { continue }
     if seen.has((tag, uri)) {
       report.warn(node.number, "{tag} is already declared with this URI")
       continue
@@ -62,6 +65,18 @@ pub fn read(outline: Outline, edit report: Report) -> Schema {
 
   schema
 }
+
+fn soundly_declared(outline: Outline, declarations: Node) -> Set<Text> {
+  var tags = Set<Text>()
+  for id in declarations.children {
+    node = outline.nodes[id]
+    if not is_faulty(node) and declared_by(node) is some((tag, _)) { tags.add(tag) }
+  }
+
+  tags
+}
+
+fn is_faulty(node: Node) -> Bool { node.is_continued or node.line.xref is not none }
 
 fn declared_by(node: Node) -> (Str, Str)? {
   if node.line.tag == "TAG" { formats.tag_definition(try node.line.payload.utf8()) } else { none }
