@@ -3,13 +3,6 @@
 ## Open questions about the spec
 - **Does a faulty id make a file with no header a tree?** A misspelled one does, as in `0 @i1@ INDI`, so long as it has something between two @ signs. `0 @ $5 each` and `0 @I1 INDI` don't, since a refusal loses nothing. Any word that begins with @ could count instead.
 - **Does a declaration that has a CONT or an id declare anything?** It's an error, and is ignored if its tag has a sound declaration. Otherwise it still counts, so that its links are checked, and two such declarations of one tag can make it ambiguous. It could instead never count, as a malformed one doesn't.
-- **Is a copy printed when there are errors?** Yes. It mends layout alone, and keeps each faulty line in its place, since dropping or guessing would lose research. The exit code says whether it's fit to share.
-- **Is a family with two HUSB lines, or two WIFE lines, an error?** The standard allows one of each, whatever the partners' sex, but the spec says that same-sex partners are never an error. So it's a warning, and both links are checked.
-- **Must a family point back to a FAMC under an event, such as an adoption?** The standard doesn't ask for that. The spec wants every one-way link reported, and no adoption treated as an error, so it's a warning. So is one event that names several families.
-- **Is an extension tag that's declared as a family link still one in a new place, such as under BAPM?** Yes, anywhere in a person's or a family's record. It's treated as an event's FAMC is: a warning if the other record doesn't answer it, and never an answer itself.
-- **Does an adoption's FAMC answer the family's CHIL?** No. The standard wants the child's own `1 FAMC` too, so a CHIL without one is an error, as for any other child. It could be a warning.
-- **Is a level believed when the rest of its line suggests another?** Yes. After `1 @I2@ INDI`, that person's lines count as the previous record's, and wrapped text such as `0 children` ends its record. Each is an error, but the findings on links near it can be wrong until it's mended. The tool could guess instead.
-- **May an extension put a standard structure anywhere?** Yes. A tag that's declared as SEX passes at level 0, and one that's declared as DATE passes as a value of SEX. Those could be warnings.
 
 ## Rules that must always hold
 1. Every one-way family link is reported, with both records named, and a two-way link never is.
@@ -23,6 +16,17 @@
 9. A repeated or faulty declaration never changes what the header's other declarations mean.
 
 ## Other rules
+The owner has settled these:
+- A copy is printed even when there are errors. It mends layout alone, and keeps each faulty line in its place. The exit code says whether it's fit to share.
+- A family with two HUSB lines, or two WIFE lines, gets a warning, and both links are checked.
+- A FAMC under an event, such as an adoption, gets a warning if the family doesn't point back. So does one event that names several families.
+- An extension tag that's declared as a family link is still one in a new place, such as under BAPM, anywhere in a person's or a family's record. It's treated as an event's FAMC is: a warning if the other record doesn't answer it, and never an answer itself.
+- A CHIL that only an adoption's FAMC answers is an error. The child needs their own `1 FAMC` too.
+- A readable level is always believed, with no guess. After `1 @I2@ INDI`, that person's lines count as the previous record's, and wrapped text such as `0 children` ends its record.
+- An extension may put a standard structure anywhere. A tag that's declared as SEX passes at level 0, and one that's declared as DATE passes as a value of SEX.
+- The VERS under GEDC is one line, so a CONT under it is an error on the VERS line. The VERS under the header's SOUR is free text.
+
+The rest:
 - If two records share an id, that's an error, and pointers lead to the first.
 - A pointer with a misspelled id, or with extra spaces before or after it, is an error, but is still followed. One that lacks an @ isn't followed.
 - Nothing is reported as a missing child of a structure that has an unreadable line under it. A family link on such a line doesn't count, so its other end is reported as one-way.
@@ -31,7 +35,6 @@
 - What's under a misplaced or misspelled tag is treated as it is in an unfamiliar extension.
 - A layout warning is given once for the file, and a warning about an extension tag once for each parent tag, with a count of the other lines.
 - A missing byte-order mark, or a missing line ending at the end of the file, is added with no warning.
-- The VERS under GEDC is one line, so a CONT under it is an error on the VERS line. The VERS under the header's SOUR is free text.
 - Years BCE are leap years as if the calendar's rule had always held, so 1 BCE is one.
 - `--out` may name the input, which is then replaced by its copy.
 - A file isn't text if it has a NUL byte, and begins with neither a byte-order mark nor a level of 0.

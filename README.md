@@ -14,7 +14,7 @@ The first of those reports:
     examples/family.ged:17: error: one-way link: INDI @I3@ has FAMC to FAM @F1@ (line 19), which has no CHIL back
     examples/family.ged: 2 errors, 2 warnings
 
-The exit code is 0 if there are no errors, 1 if there are, 2 for a wrong option or a file that can't be read, and 3 if the copy can't be saved.
+The exit code is 0 if there are no errors, 1 if there are, 2 for a wrong option or a file that can't be read, and 3 if the copy can't be saved. It doesn't show whether the report could be written: if standard error is full or closed, the report is lost and the code is the same.
 
 ## The copy
 The copy is the same lines in the same order, with a byte-order mark and LF endings, and without blank lines, indentation, a level's leading zeros or extra spaces before an id or a tag. No value is ever changed, so `ABT 1920` stays `ABT 1920`. A value begins one space after its tag, so `1 SEX  M` keeps both spaces, and is an error. **Errors aren't mended or dropped:** they're still in the copy, so share it once the exit code is 0.
@@ -32,6 +32,8 @@ These are only warnings: layout that the copy mends; an empty structure; a range
 
 After a bad line, checking goes on. A line with no level is passed over. If a line has a level but no tag, skips a level, or is mistyped as `0@I2@ INDI` is, checking resumes at the next line whose parent is known, and the lines between aren't checked. So mend such lines first, and run it again.
 
+A readable level is always believed, even in `1 @I2@ INDI` or in wrapped text such as `0 children`. Such a line is an error, and the findings on links near it can be wrong or missing until it's mended.
+
 ## What's left out
 - GEDZIP archives, other versions of GEDCOM, and any extension's own rules. No URI is fetched.
 - File paths, e-mail and web addresses, identifiers, HTML in notes, CROP's bounds and whether a place fits its FORM. Language tags, media types and URIs are checked only for their rough shape.
@@ -45,7 +47,7 @@ These are proved for any input, on runs that finish. That a run never panics or 
 - **The copy** has each line that isn't blank, in order, and no others. Read again, each has the same level, id, tag and value, so no date changes and no extension gets another parent. An unreadable line is kept byte for byte. src/syntax.stet says what a line is, apart from the code. Wrapped text that begins with a number can pass for a line, and that it then loses nothing but spaces is only tested.
 - **One-way links.** Each link between a person and a family that the other record doesn't answer gets a finding on its own line, which names both records. It's an error for a record's own link, and otherwise a warning. The link check reports nothing else, whatever anyone's sex or number of parents or families. FAMS, FAMC, HUSB, WIFE and CHIL are all proved to count, and so is FAMC under BIRT, CHR, ADOP or SLGC.
   - This covers lines that have a place in the tree, and pointers that lead to a record of the right kind. Reporting other pointers, and following misspelled ones, are only tested.
-  - That no other standard tag counts as a link is only tested, and so is reading what the header declares an extension tag to be.
+  - That no other standard tag counts as a link is only tested, and so is reading what the header declares an extension tag to be, even among repeated or faulty declarations.
 - **Bad lines.** Each unreadable line is an error with its own number. So is a line that skips a level right after a structure's own line. Whatever came before it, a line other than CONT has a place in the tree if it's at level 0 or its parent has one, and it's under the parent that the levels give it. Guessing a mistyped line's level is only tested, and so is that the checks other than links then go on.
 - **Only another format is refused:** a file gets no copy if it isn't a tree, begins as UTF-16 does, or has a NUL byte and doesn't begin as a tree does. Any other goes without one only if it has a VERS line whose major version isn't 7. Either way it has an error. That a header which names another version is refused, and that no other VERS line counts, is only tested.
 - **The command** checks all of the named file, or of standard input, and passes each finding to standard error. Unless it can't read the input or write the copy, it exits with 0 if there are no errors and with 1 if there are. With 0 or 1, and neither `--check` nor `--out`, standard output is exactly the copy, if there is one. If the input isn't a tree, no copy is printed, and no file is made or changed. With `--out`, those same bytes, however many, are handed once to the library function that saves the file. That the file then holds them and nothing else is only tested, and so are how a finding is laid out, the order of the findings, and the meaning of the options.
