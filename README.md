@@ -50,7 +50,8 @@ These are proved for any input, on runs that finish. That a run never panics or 
   - That no other standard tag counts as a link is only tested, and so is reading what the header declares an extension tag to be, even among repeated or faulty declarations.
 - **Bad lines.** Each unreadable line is an error with its own number. So is a line that skips a level right after a structure's own line. Whatever came before it, a line other than CONT has a place in the tree if it's at level 0 or its parent has one, and it's under the parent that the levels give it. Guessing a mistyped line's level is only tested, and so is that the checks other than links then go on.
 - **Only another format is refused:** a file gets no copy if it isn't a tree, begins as UTF-16 does, or has a NUL byte and doesn't begin as a tree does. Any other goes without one only if it has a VERS line whose major version isn't 7. Either way it has an error. That a header which names another version is refused, and that no other VERS line counts, is only tested.
-- **The command** checks all of the named file, or of standard input, and passes each finding to standard error. Unless it can't read the input or write the copy, it exits with 0 if there are no errors and with 1 if there are. With 0 or 1, and neither `--check` nor `--out`, standard output is exactly the copy, if there is one. If the input isn't a tree, no copy is printed, and no file is made or changed. With `--out`, those same bytes, however many, are handed once to the library function that saves the file. That the file then holds them and nothing else is only tested, and so are how a finding is laid out, the order of the findings, and the meaning of the options.
+- **An input that isn't a tree** never makes or changes a file.
+- **The command** checks all of the named file, or of standard input, and passes each finding to standard error. Unless it can't read the input or write the copy, it exits with 0 if there are no errors and with 1 if there are. With 0 or 1, and neither `--check` nor `--out`, standard output is exactly the copy, if there is one. With `--out`, the whole copy, however long, is handed to the library function that saves the file. That the file then holds them and nothing else is only tested, and so are how a finding is laid out, the order of the findings, and the meaning of the options.
 
 **That a valid family is never an error is only tested,** apart from its links. test/grammar.txt has the standard's structures a second time, and the tests try each of its rules: once, twice, left out if it's required, and with valid and invalid values. They also compare generated families, with every kind of link, against a plain model.
 
