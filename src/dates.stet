@@ -31,16 +31,55 @@ pub fn check(text: Str, form: Form) -> Bool {
     fail Invalid { reason: "it has to be a period, such as FROM 1900 TO 1910" }
   }
 
-  match words[0] {
+  (first, last) = parse_ends(words)
+  is_in_order(first, last)
+}
+
+// Returns the two dates of a range or a period, or else the only date twice.
+fn parse_ends(words: [Str]) -> (Date?, Date?) {
+  only = match words[0] {
     "BET" => {
       at = words.find("AND") else fail Invalid { reason: "BET needs AND" }
-      is_in_order(parse(words[1..at]), parse(words[at + 1..]))
+      return (parse(words[1..at]), parse(words[at + 1..]))
     }
-    "FROM" if words.find("TO") is some(at) =>
-      is_in_order(parse(words[1..at]), parse(words[at + 1..]))
-    "ABT" | "CAL" | "EST" | "BEF" | "AFT" | "FROM" | "TO" => is_in_order(parse(words[1..]), none)
-    else => is_in_order(parse(words), none)
+    "FROM" if words.find("TO") is some(at) => return (parse(words[1..at]), parse(words[at + 1..]))
+    "ABT" | "CAL" | "EST" | "BEF" | "AFT" | "FROM" | "TO" => parse(words[1..])
+    else => parse(words)
   }
+
+  (only, only)
+}
+
+pub type Year = Int where 1 <= it <= 9999
+
+// Says whether the latest year that the text allows is below this one.
+pub fn is_early(text: Str, year: Year) -> Bool {
+  words = text.split(' ').list()
+  if words[0] == "AFT" or (words[0] == "FROM" and not words.has("TO")) { return false }
+  ends = parse_ends(words) catch _ { return false }
+  (some(first), some(last)) = ends else return false
+  margin = if words[0] is "ABT" | "CAL" | "EST" { 10 } else { 0 }
+
+  // A range may run backward, so either end could be the later one.
+  first.is_before(year - margin) and last.is_before(year - margin)
+}
+
+// Says whether this year or a later one is written in the text, whatever word comes before it.
+pub fn names_year_or_later(text: Str, year: Year) -> Bool {
+  (first, last) = parse_ends(text.split(' ').list()) catch _ { return false }
+  [first, last].any(end => end is some(date) and not date.is_before(year))
+}
+
+// The limit is converted, and not the date, whose year may be too large to add to.
+fn Date.is_before(self, limit: Int) -> Bool {
+  is_bce = @year <= 0
+  is_bce or @year < limit - years_to_add(@calendar)
+}
+
+table years_to_add(calendar: Calendar) -> Int {
+  :gregorian or :julian => 0
+  :french               => 1792
+  :hebrew               => -3760
 }
 
 // A vague date stands for any day within it. Dates in different calendars aren't compared.

@@ -89,3 +89,64 @@ test "Gregorian days agree with the standard library's" {
     }
   }
 }
+
+test "a date is early if its latest year is below the given one" {
+  // Each date comes with the first year for which it's early.
+  (date, year) = each(
+    ("31 DEC 1919", 1920),
+    ("JULIAN 31 DEC 1919", 1920),
+    ("ABT 1909", 1920),
+    ("CAL MAR 1909", 1920),
+    ("EST 1910", 1921),
+    ("BEF 1919", 1920),
+    ("TO 1919", 1920),
+    ("FROM 1800 TO 1919", 1920),
+    ("BET 1900 AND 1919", 1920),
+    ("BET 1950 AND 1900", 1951),
+    ("BET 50 BCE AND 50", 51),
+    ("FRENCH_R 127", 1920),
+    ("ABT FRENCH_R 1 VEND 12", 1815),
+    ("HEBREW 5679", 1920),
+    ("BET HEBREW 5600 AND 1850", 1851),
+    ("BET 1800 AND FRENCH_R 58", 1851),
+  )
+  expect is_early(date, year) and is_early(date, 9999)
+  expect not is_early(date, year - 1) and not is_early(date, 1)
+}
+
+test "a year BCE is always early" {
+  expect is_early(each("1 BCE", "ABT 1 BCE", "JULIAN 2000 BCE", "FROM 9 BCE TO 2 BCE"), 1)
+}
+
+test "a date with no known end is never early" {
+  date = each(
+    "",
+    "AFT 1700",
+    "AFT 44 BCE",
+    "FROM 1800",
+    "_MAYAN 12",
+    "_MAYAN 12 BCE",
+    "BET 1800 AND _MAYAN 12",
+    "FROM _MAYAN 12 TO 1800",
+    "about 1800",
+    "ABT FRENCH_R 9223372036854775807",
+  )
+  expect not is_early(date, 9999)
+}
+
+test "a date names the years that are written in it" {
+  date = each(
+    "1920",
+    "ABT 1920",
+    "BEF 1920",
+    "AFT 1920",
+    "FROM 1920",
+    "BET 1900 AND 1920",
+    "BET 1920 AND 1900",
+    "BET _MAYAN 12 AND 1920",
+    "FRENCH_R 128",
+    "HEBREW 5680",
+  )
+  expect names_year_or_later(date, 1920) and not names_year_or_later(date, 1921)
+  expect not names_year_or_later(each("", "_MAYAN 2000", "2000 BCE"), 1)
+}
