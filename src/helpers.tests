@@ -1,4 +1,8 @@
 import ./gedcom
+import ./lines
+import ./outline
+import ./report { Report }
+import ./structures { Tree }
 
 // Wraps records in a header and a trailer. The records start on line 4.
 pub fn tree(records: Str) -> Text { "0 HEAD\n1 GEDC\n2 VERS 7.0\n{records}\n0 TRLR\n" }
@@ -6,10 +10,20 @@ pub fn tree(records: Str) -> Text { "0 HEAD\n1 GEDC\n2 VERS 7.0\n{records}\n0 TR
 pub fn problems(file: [u8]) -> List<Text> { gedcom.process(file).report.messages() }
 
 // Returns the problems of one person, whose lines start on line 5.
-pub fn person_problems(lines: Str) -> List<Text> { problems(tree("0 @I1@ INDI\n{lines}")) }
+pub fn person_problems(details: Str) -> List<Text> { problems(tree("0 @I1@ INDI\n{details}")) }
 
 // Returns the clean copy, without its byte-order mark.
 pub fn copy_of(file: [u8]) -> List<u8> {
   clean_copy = gedcom.process(file).clean_copy else panic("no copy")
   clean_copy.strip_prefix("\u{FEFF}") else panic("no byte-order mark")
+}
+
+// Returns the header's lines that declare each tag as a term of the standard, to go before records.
+pub fn declaring(tags: [(Str, Str)]) -> Text {
+  "1 SCHMA" + tags.map(((tag, term)) => "\n2 TAG {tag} https://gedcom.io/terms/v7/{term}").join("")
+}
+
+pub fn classified(file: [u8]) -> Tree {
+  var report = Report.new()
+  structures.classify(outline.build(lines.read(file, edit report), edit report), edit report)
 }

@@ -41,12 +41,12 @@ pub fn Site.is_home_of(self, kind: Kind) -> Bool {
 }
 
 // A tag may be declared with several URIs, if its place shows which one is meant.
-pub type Schema { by_tag: Map<Text, List<Meaning>> }
+pub type Schema { by_tag: Map<Text, List<Meaning>>, tags_and_uris: Set<(Text, Text)> }
 
 // A malformed declaration declares nothing, and is reported with the other values. One that's
 // faulty but can be read counts only if its tag has no sound one, which it could make ambiguous.
 pub fn read(outline: Outline, edit report: Report) -> Schema {
-  var schema = Schema { by_tag: Map() }, seen = Set<(Text, Text)>()
+  var schema = Schema { by_tag: Map(), tags_and_uris: Set() }
   head = frame.header(outline) else return schema
   declarations = outline.child(head, "SCHMA") else return schema
   sound_tags = soundly_declared(outline, declarations)
@@ -54,12 +54,12 @@ pub fn read(outline: Outline, edit report: Report) -> Schema {
     node = outline.nodes[id]
     (tag, uri) = declared_by(node) else continue
     if is_faulty(node) and sound_tags.has(tag) { continue }
-    if seen.has((tag, uri)) {
+    if schema.tags_and_uris.has((tag, uri)) {
       report.warn(node.number, "{tag} is already declared with this URI")
       continue
     }
 
-    seen.add((tag, uri))
+    schema.tags_and_uris.add((tag, uri))
     schema.by_tag.get_or_insert(tag, []).push_unique(meaning_of(uri))
   }
 
@@ -95,6 +95,11 @@ fn meaning_of(uri: Str) -> Meaning {
 }
 
 pub fn Schema.declares(self, tag: Str) -> Bool { @by_tag.has(tag) }
+
+// Says whether any of the tag's declarations is this term of the standard, such as enum-PRIVACY.
+pub fn Schema.declares_as(self, tag: Str, term: Str) -> Bool {
+  @declares(tag) and @tags_and_uris.has((tag, "{standard_terms}{term}"))
+}
 
 fn Schema.meanings(self, tag: Str, use: Use) -> List<Meaning> {
   meanings = @by_tag.get(tag) else return []
