@@ -10,7 +10,7 @@ import ./structures { Tree }
 
 part links_by_tag
 
-type Role = partner | child
+pub type Role = partner | child
 
 // A person's place in a family, which both records have to state.
 data Tie { person: Id, family: Id, role: Role }
@@ -183,6 +183,14 @@ fn link_at(tree: Tree, index: Records, pointer: Id) -> Link? {
   (person, family) = if side is :family { (target, record) } else { (record, target) }
   is_own = node.parent == record and kind is not :famc | :adop_famc
   Link { tie: Tie { person, family, role }, side, is_own, pointer }
+}
+
+// Returns the role that a line states if it's a person's or a family's own link, even to @VOID@.
+pub fn own_role(tree: Tree, pointer: Id) -> Role? {
+  record = try tree.node(pointer).parent
+  kind = try tree.kind(pointer)
+  if tree.node(record).parent is not none or kind is :famc | :adop_famc { return none }
+  (try meaning(try tree.kind(record), kind)).1
 }
 
 table meaning(record: Kind, pointer: Kind) -> (Side, Role)? {

@@ -1,0 +1,117 @@
+// Decides which people and families a private copy hides.
+import ./dates { Year }
+import ./grammar
+import ./kinds { Kind }
+import ./links { Role }
+import ./marks
+import ./outline { Id }
+import ./records { Records }
+import ./selections { Selection, Step }
+import ./structures { Tree }
+
+// An extension can put a record's kind at any level, but only one at level 0 is a record.
+pub fn is_person(tree: Tree, id: Id) -> Bool {
+  tree.node(id).parent is none and tree.kind(id) == :record_indi
+}
+
+pub fn is_family(tree: Tree, id: Id) -> Bool {
+  tree.node(id).parent is none and tree.kind(id) == :record_fam
+}
+
+pub data Hidden { people: Selection, families: Selection }
+
+pub fn find_hidden(tree: Tree, index: Records, year: Year) -> Hidden {
+  members = find_members(tree, index)
+  old_records = find_old(tree, members, year)
+  people = Selection.of(tree.outline, id => {
+    is_person(tree, id)
+      and (marks.is_marked(tree, id) or not (is_dead(tree, id) or old_records.has(id)))
+  })
+
+  with_hidden_partner = Set.of(
+    members
+      .filter(member => member.role is :partner and people.has(member.person))
+      .map(member => member.family)
+  )
+  families = Selection.of(tree.outline, id => {
+    is_family(tree, id) and (marks.is_marked(tree, id) or with_hidden_partner.has(id))
+  })
+
+  Hidden { people, families }
+}
+
+data Member { family: Id, person: Id, role: Role }
+
+// In a tree with no errors each person points back, so the families' links say it all.
+fn find_members(tree: Tree, index: Records) -> List<Member> {
+  var members = List<Member>()
+  for id: Id, node in tree.outline.nodes {
+    family = node.parent else continue
+    if is_family(tree, family)
+        and links.own_role(tree, id) is some(role)
+        and index.target(tree, id) is some(person) {
+      members.push(Member { family, person, role })
+    }
+  }
+
+  members
+}
+
+fn is_dead(tree: Tree, person: Id) -> Bool {
+  tree.node(person).children.any(id => {
+    event = tree.node(id)
+    tree.kind(id) is some(:deat | :buri | :crem)
+      and (event.line.payload == "Y"
+        or event.children.any(detail => tree.kind(detail) is some(:date | :plac)))
+  })
+}
+
+// Returns the old people, and the families that show their partners to be old. Age passes from a
+// child to their family, and from a family to its partners, but never down to a child.
+fn find_old(tree: Tree, members: [Member], year: Year) -> Selection {
+  born_late = Selection.of(tree.outline, id => is_person(tree, id) and is_born_late(tree, id, year))
+  dated_early = Selection.of(tree.outline, id => {
+    (is_person(tree, id) or is_family(tree, id))
+      and not born_late.has(id)
+      and has_early_event(tree, id, year)
+  })
+
+  steps = members.filter(member => not born_late.has(member.person)).map(member => {
+    match member.role {
+      :child => Step { from: member.person, to: member.family }
+      :partner => Step { from: member.family, to: member.person }
+    }
+  })
+
+  dated_early.spread(steps)
+}
+
+const events_and_attributes: Set<Kind> = Set.of(
+  grammar.person_events
+    + grammar.person_attributes
+    + grammar.family_events
+    + grammar.family_attributes
+)
+
+fn has_early_event(tree: Tree, record: Id, year: Year) -> Bool {
+  tree.node(record).children.any(id => {
+    tree.kind(id) is some(kind)
+      and events_and_attributes.has(kind)
+      and date_of(tree, id) is some(date)
+      and dates.is_early(date, year)
+  })
+}
+
+fn is_born_late(tree: Tree, person: Id, year: Year) -> Bool {
+  tree.node(person).children.any(id => {
+    tree.kind(id) == :birt
+      and date_of(tree, id) is some(date)
+      and dates.names_year_or_later(date, year)
+  })
+}
+
+// A second DATE would be an error.
+fn date_of(tree: Tree, event: Id) -> Text? {
+  date = try tree.node(event).children.first_where(id => tree.kind(id) == :date)
+  tree.schema.standard_date(tree.node(date).line.payload.utf8_lossy())
+}
