@@ -1,17 +1,22 @@
 // Checks a file and makes its copy. Nothing from here down uses a port.
+import ./dates { Year }
 import ./extensions
 import ./frame
 import ./lines { Entry }
 import ./links
 import ./outline
-import ./records
+import ./privacy { Headcount }
+import ./records { Records }
 import ./report { Report }
 import ./structures { Tree }
 import ./syntax
 import ./values
 
-// A file in another format has no copy.
-pub data Outcome { report: Report, clean_copy: List<u8>? }
+// A file in another format has no copy, and a tree with errors has no private one.
+pub data Outcome { report: Report, clean_copy: List<u8>?, hiding: Hiding? = none }
+
+// What came of asking for a tree's private copy.
+pub type Hiding = done(Headcount) | stopped_by_errors
 
 // The tree is made of these entries, and the report has its skipped levels and its one-way links.
 spec fn is_checked(entries: [Entry], tree: Tree, report: Report) -> Bool {
@@ -38,9 +43,19 @@ spec fn is_other_format(input: [u8]) -> Bool {
     }
 }
 
-pub fn process(input: [u8]) -> Outcome {
-  claim if result.clean_copy is some(clean_copy) { clean_copy == syntax.clean_copy(input) }
-  claim if result.clean_copy is not none { is_report_on(input, result.report) }
+// Given a year, this makes a private copy in place of the whole one.
+pub fn process(input: [u8], private: Year? = none) -> Outcome {
+  claim if private is none { result.hiding is none }
+  claim if private is none and result.clean_copy is some(clean_copy) {
+    clean_copy == syntax.clean_copy(input)
+  }
+
+  claim if result.clean_copy is not none or result.hiding is not none {
+    is_report_on(input, result.report)
+  }
+
+  // An error could hide the wrong lines.
+  claim if private is not none { (result.clean_copy is none) == result.report.has_errors() }
 
   // Tidying would ruin a file that isn't made of lines of bytes.
   claim if frame.is_utf16(input) or frame.is_binary(input) { result.clean_copy is none }
@@ -49,18 +64,25 @@ pub fn process(input: [u8]) -> Outcome {
   claim if not syntax.is_tree(input) { result.clean_copy is none }
 
   // No bad line can stop the check.
-  claim if result.clean_copy is none { is_other_format(input) and result.report.has_errors() }
+  claim if result.clean_copy is none and result.hiding is none {
+    is_other_format(input) and result.report.has_errors()
+  }
 
-  check_and_copy(input) catch other {
+  check_and_copy(input, private) catch other {
     var report = Report.new()
     report.error(other.line, other.reason)
     Outcome { report, clean_copy: none }
   }
 }
 
-fn check_and_copy(input: [u8]) -> Outcome {
-  claim if succeeds {
+fn check_and_copy(input: [u8], private: Year?) -> Outcome {
+  claim if succeeds { (result.hiding is none) == (private is none) }
+  claim if succeeds and private is none {
     result.clean_copy is some(clean_copy) and clean_copy == syntax.clean_copy(input)
+  }
+
+  claim if succeeds and private is not none {
+    (result.clean_copy is none) == result.report.has_errors()
   }
 
   claim if succeeds { is_report_on(input, result.report) }
@@ -78,11 +100,17 @@ fn check_and_copy(input: [u8]) -> Outcome {
     line => syntax.tidied(line) + ['\n'],
   )
 
-  check(entries, edit report)
-  Outcome { report, clean_copy: lines.print(entries) }
+  (tree, index) = check(entries, edit report)
+  year = private else return Outcome { report, clean_copy: lines.print(entries) }
+  if report.has_errors() {
+    return Outcome { report, clean_copy: none, hiding: :stopped_by_errors }
+  }
+
+  (kept, headcount) = privacy.hide(entries, tree, index, year)
+  Outcome { report, clean_copy: lines.print(kept), hiding: :done(headcount) }
 }
 
-fn check(entries: [Entry], edit report: Report) {
+fn check(entries: [Entry], edit report: Report) -> (Tree, Records) {
   proved require lines.are_in_order(entries)
   claim report.keeps(old report)
   claim if succeeds {
@@ -104,4 +132,5 @@ fn check(entries: [Entry], edit report: Report) {
   index.check_pointers(tree, edit report)
   links.check(tree, index, edit report)
   extensions.check(tree, edit report)
+  (tree, index)
 }

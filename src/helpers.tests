@@ -9,6 +9,10 @@ pub fn tree(records: Str) -> Text { "0 HEAD\n1 GEDC\n2 VERS 7.0\n{records}\n0 TR
 
 pub fn problems(file: [u8]) -> List<Text> { gedcom.process(file).report.messages() }
 
+pub fn errors(file: [u8]) -> List<Text> {
+  problems(file).filter(found => found.contains(": error: "))
+}
+
 // Returns the problems of one person, whose lines start on line 5.
 pub fn person_problems(details: Str) -> List<Text> { problems(tree("0 @I1@ INDI\n{details}")) }
 
@@ -26,4 +30,17 @@ pub fn declaring(tags: [(Str, Str)]) -> Text {
 pub fn classified(file: [u8]) -> Tree {
   var report = Report.new()
   structures.classify(outline.build(lines.read(file, edit report), edit report), edit report)
+}
+
+// Returns the records of the private copy for 1920, which has to have no errors of its own.
+pub fn private_records(records: Str) -> Text {
+  file = tree(records)
+  expect errors(file) == []
+  private = gedcom.process(file, 1920).clean_copy else panic("no copy")
+  expect errors(private) == []
+
+  (before, some(after)) = tree("|").cut('|') else panic("no gap")
+  text = private.utf8_lossy()
+  expect text.starts_with("\u{FEFF}{before}") and text.ends_with(after)
+  text.trim_prefix("\u{FEFF}{before}").trim_suffix(after)
 }

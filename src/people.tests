@@ -1,10 +1,10 @@
-import ./helpers { classified, declaring, problems, tree }
+import ./helpers { classified, declaring, errors, tree }
 import ./report { Report }
 
 // Returns the ids of the people and families that are hidden for 1920.
 fn hidden_in(written: Str) -> List<Text> {
   file = tree(written)
-  expect problems(file).filter(found => found.contains(": error: ")) == []
+  expect errors(file) == []
 
   var report = Report.new(), ids = List<Text>()
   found = classified(file)

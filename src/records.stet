@@ -71,6 +71,9 @@ pub fn Records.target(self, tree: Tree, id: Id) -> Id? {
   if kind.is_record() and kind.standard_tag() == record_tag { target } else { none }
 }
 
+// Returns the record of any kind that a structure points to, even from an unfamiliar extension.
+pub fn Records.pointed_to(self, node: Node) -> Id? { @by_xref.get(try node.line.pointer()) }
+
 // What a reader can find a record by.
 pub spec fn handle(record: Node) -> [u8] {
   if record.line.xref is some(xref) {

@@ -1,0 +1,61 @@
+// Decides which structures a private copy keeps.
+import ./kinds { Kind }
+import ./links
+import ./marks
+import ./outline { Id }
+import ./people { Hidden }
+import ./records { Records }
+import ./selections { Selection, Step }
+import ./structures { Tree }
+
+pub fn find_kept(tree: Tree, index: Records, hidden: Hidden) -> Selection {
+  fixed = Selection.of(tree.outline, id => is_fixed(tree, id))
+  concealed = find_concealed(tree, index, hidden)
+  Selection.of(tree.outline, id => fixed.has(id) or not concealed.has(id))
+}
+
+// These stay whatever happens to what's under them, or the copy would have errors or lose a family.
+fn is_fixed(tree: Tree, id: Id) -> Bool {
+  people.is_person(tree, id)
+    or people.is_family(tree, id)
+    or links.own_role(tree, id) is not none
+    or is_frame(tree, id)
+}
+
+// The trailer, and the lines of the header that say how the file is to be read.
+fn is_frame(tree: Tree, id: Id) -> Bool {
+  node = tree.node(id)
+  parent = node.parent else return node.line.tag is "HEAD" | "TRLR"
+  match tree.kind(id) {
+    some(:gedc | :schma) => is_header(tree, parent)
+    some(:gedc_vers) => is_in_header(tree, parent, :gedc)
+    some(:tag) => is_in_header(tree, parent, :schma)
+    else => false
+  }
+}
+
+fn is_header(tree: Tree, id: Id) -> Bool {
+  tree.node(id).parent is none and tree.node(id).line.tag == "HEAD"
+}
+
+fn is_in_header(tree: Tree, id: Id, kind: Kind) -> Bool {
+  tree.kind(id) == kind and tree.node(id).parent is some(parent) and is_header(tree, parent)
+}
+
+// Returns what's hidden or marked, and all that's under it or points to it, however indirectly.
+// Only a family may still be pointed to.
+fn find_concealed(tree: Tree, index: Records, hidden: Hidden) -> Selection {
+  var steps = List<Step>()
+  for id: Id, node in tree.outline.nodes {
+    if node.parent is some(parent) { steps.push(Step { from: parent, to: id }) }
+    if index.pointed_to(node) is some(record) and not people.is_family(tree, record) {
+      steps.push(Step { from: record, to: id })
+    }
+  }
+
+  secret = Selection.of(tree.outline, id => {
+    hidden.people.has(id) or hidden.families.has(id) or marks.is_marked(tree, id)
+  })
+
+  secret.spread(steps)
+}

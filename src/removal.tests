@@ -1,0 +1,131 @@
+import ./helpers { declaring, private_records }
+
+// Checks that the private copy loses just the lines that begin with "-", and gains those that begin
+// with "+".
+fn expect_changes(changes: Str) {
+  expect private_records(without(changes, "+")) == without(changes, "-")
+}
+
+fn without(changes: Str, sign: Str) -> Text {
+  changes.lines()
+    .filter(line => not line.starts_with(sign))
+    .map(line => line.trim_prefix("+").trim_prefix("-"))
+    .join("\n")
+}
+
+test "a hidden person or family keeps just its own links, with nothing under them" {
+  expect_changes(
+    declaring([("_PARTNER", "FAMS"), ("_BORN_TO", "FAMC"), ("_KID", "CHIL")]) + """
+
+      0 @I1@ INDI
+      +1 NAME Private
+      -1 NAME Sam /Ng/
+      1 _PARTNER @F1@
+      -2 NOTE They met
+      -3 CONT in Leeds.
+      -1 _BORN_TO @F1@
+      -1 BAPM
+      -2 _PARTNER @F1@
+      1 FAMC @VOID@
+      -2 PEDI ADOPTED
+      0 @I2@ INDI
+      1 DEAT Y
+      1 FAMC @F1@
+      2 NOTE This stays
+      3 CONT whole.
+      0 @F1@ FAM
+      -1 MARR Y
+      -2 _KID @I2@
+      1 HUSB @I1@
+      1 WIFE @VOID@
+      -2 PHRASE Jo
+      1 _KID @I2@
+      -2 PHRASE Eldest
+      0 INDI
+      +1 NAME Private
+      -1 SEX F
+      """
+  )
+}
+
+test "a visible family loses just what's under its link to a hidden child" {
+  expect_changes("""
+    0 @F1@ FAM
+    1 CHIL @I1@
+    -2 PHRASE Sam
+    1 CHIL @I2@
+    2 PHRASE Ann
+    0 @I1@ INDI
+    +1 NAME Private
+    1 FAMC @F1@
+    0 @I2@ INDI
+    1 DEAT Y
+    1 FAMC @F1@
+    """)
+}
+
+test "what points to a hidden person or a removed record goes, however long the chain" {
+  expect_changes("""
+    0 @I1@ INDI
+    1 DEAT Y
+    -1 ALIA @I2@
+    -1 _SEE @X1@
+    -2 _WHY Twins
+    1 _HOME @F1@
+    1 NOTE @@I2@ is text
+    1 OCCU Spy
+    -2 OBJE @O1@
+    0 @F1@ FAM
+    -1 RESN PRIVACY
+    -0 @X1@ _LINK @X2@
+    -0 @X2@ _LINK @I2@
+    -1 _MORE text
+    0 @I2@ INDI
+    +1 NAME Private
+    -0 @O1@ OBJE
+    -1 RESN CONFIDENTIAL
+    -1 FILE spy.jpg
+    -2 FORM image/jpeg
+    """)
+}
+
+test "a marked line goes with its CONT lines, and its neighbors keep theirs" {
+  expect_changes("""
+    0 @X1@ _DIARY One
+    1 CONT two
+    -1 _PAGE Three
+    -2 CONT four
+    -2 RESN PRIVACY
+    1 _PAGE Five
+    2 CONT six
+    """)
+}
+
+test "a marked link keeps its person's place, with nothing under it" {
+  expect_changes(
+    declaring([("_RULE", "RESN")]) + """
+
+      0 @I1@ INDI
+      1 DEAT Y
+      1 FAMC @F1@
+      -2 PEDI ADOPTED
+      -2 _RULE PRIVACY
+      0 @F1@ FAM
+      1 CHIL @I1@
+      -2 _RULE PRIVACY
+      """
+  )
+}
+
+test "a marked header keeps just what says how to read the file" {
+  expect_changes(
+    "-3 _RULE PRIVACY\n" + declaring([("_RULE", "RESN"), ("_FORMAT", "GEDC")]) + """
+
+      -3 _RULE PRIVACY
+      -1 _RULE CONFIDENTIAL
+      -1 NOTE For Sam
+      -2 _FORMAT
+      -3 VERS 7.0
+      """
+  )
+}
