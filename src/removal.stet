@@ -54,8 +54,22 @@ fn find_concealed(tree: Tree, index: Records, hidden: Hidden) -> Selection {
   }
 
   secret = Selection.of(tree.outline, id => {
-    hidden.people.has(id) or hidden.families.has(id) or marks.is_marked(tree, id)
+    hidden.people.has(id) or hidden.families.has(id) or is_withheld(tree, id)
   })
 
   secret.spread(steps)
+}
+
+// It's marked, or it would be an error without a child that's withheld. This recurses only into
+// required children, which the grammar nests just a few levels deep.
+fn is_withheld(tree: Tree, id: Id) -> Bool {
+  if marks.is_marked(tree, id) { return true }
+  kind = tree.kind(id) else return false
+  needs = structures.unmet_needs(kind, needed => {
+    tree.node(id).children.any(child => {
+      tree.kind(child) == needed and (is_fixed(tree, child) or not is_withheld(tree, child))
+    })
+  })
+
+  not needs.is_empty()
 }

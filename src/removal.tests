@@ -129,3 +129,40 @@ test "a marked header keeps just what says how to read the file" {
       """
   )
 }
+
+test "a marked line takes with it a parent that can't be without it" {
+  expect_changes(
+    declaring([("_RULE", "RESN")]) + """
+
+      0 @I1@ INDI
+      1 DEAT Y
+      -1 EVEN Trial
+      -2 TYPE Fraud
+      -3 _RULE PRIVACY
+      -1 OBJE @O1@
+      1 OBJE @O2@
+      1 NOTE Hello
+      -2 TRAN Hallo
+      -3 LANG nl
+      -4 _RULE PRIVACY
+      2 TRAN Hei
+      3 MIME text/plain
+      -3 LANG no
+      -4 _RULE PRIVACY
+      -0 @O1@ OBJE
+      -1 FILE only.jpg
+      -2 FORM image/jpeg
+      -3 _RULE PRIVACY
+      0 @O2@ OBJE
+      -1 FILE first.jpg
+      -2 FORM image/jpeg
+      -2 _RULE PRIVACY
+      1 FILE second.jpg
+      2 FORM image/jpeg
+      """
+  )
+}
+
+test "a marked version leaves the rest of the header alone" {
+  expect_changes("-3 _RULE PRIVACY\n{declaring([("_RULE", "RESN")])}\n1 NOTE For everyone")
+}

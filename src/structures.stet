@@ -127,21 +127,29 @@ fn check_repeats(tree: Tree, node: Node, kind: Kind, edit report: Report) {
 
 fn check_missing(tree: Tree, node: Node, kind: Kind, edit report: Report) {
   tag = node.line.tag
+  for needed in unmet_needs(kind, child => tree.has_child(node, child)) {
+    report.error(node.number, "{tag} needs {needed} under it")
+  }
+
   required = grammar.shape(kind).required
-  for child in required {
-    if not tree.has_child(node, child) {
-      report.error(node.number, "{tag} needs {child.standard_tag()} under it")
-    }
-  }
-
-  if kind is :note_tran and not tree.has_child(node, :mime) and not tree.has_child(node, :lang) {
-    report.error(node.number, "{tag} needs MIME or LANG under it")
-  }
-
   is_empty = node.line.payload.is_empty() and node.children.is_empty() and not node.is_continued
   if is_empty and required.is_empty() and kind.payload.may_be_empty() and kind is not :trlr {
     report.warn(node.number, "{tag} has no value and nothing under it, so it says nothing")
   }
+}
+
+// Names what a structure of this kind has to have under it, and doesn't.
+pub fn unmet_needs(kind: Kind, has_child: fn(Kind) -> Bool) -> List<Text> {
+  var needs = List<Text>()
+  for child in grammar.shape(kind).required {
+    if not has_child(child) { needs.push(child.standard_tag()) }
+  }
+
+  if kind is :note_tran and not has_child(:mime) and not has_child(:lang) {
+    needs.push("MIME or LANG")
+  }
+
+  needs
 }
 
 fn Tree.has_child(self, node: Node, kind: Kind) -> Bool {
