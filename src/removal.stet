@@ -11,7 +11,29 @@ import ./structures { Tree }
 pub fn find_kept(tree: Tree, index: Records, hidden: Hidden) -> Selection {
   fixed = Selection.of(tree.outline, id => is_fixed(tree, id))
   concealed = find_concealed(tree, index, hidden)
-  Selection.of(tree.outline, id => fixed.has(id) or not concealed.has(id))
+  removed = Selection.of(tree.outline, id => concealed.has(id) and not fixed.has(id))
+  without_leftovers(tree, index, fixed, removed)
+}
+
+// Returns what isn't removed, less the records that only removed lines lead to. Those may lead to
+// each other, so it isn't enough to count the pointers to each.
+fn without_leftovers(
+  tree: Tree,
+  index: Records,
+  fixed: Selection,
+  removed: Selection,
+) -> Selection {
+  var steps = List<Step>()
+  for id: Id, node in tree.outline.nodes {
+    if node.parent is some(parent) { steps.push(Step { from: parent, to: id }) }
+    if index.pointed_to(node) is some(record) and not fixed.has(record) {
+      steps.push(Step { from: id, to: record })
+    }
+  }
+
+  in_doubt = removed.spread(steps)
+  safe = Selection.of(tree.outline, id => not in_doubt.has(id))
+  safe.spread(steps.filter(step => not removed.has(step.to)))
 }
 
 // These stay whatever happens to what's under them, or the copy would have errors or lose a family.

@@ -166,3 +166,60 @@ test "a marked line takes with it a parent that can't be without it" {
 test "a marked version leaves the rest of the header alone" {
   expect_changes("-3 _RULE PRIVACY\n{declaring([("_RULE", "RESN")])}\n1 NOTE For everyone")
 }
+
+test "a record goes if only removed lines lead to it, even through a cycle" {
+  expect_changes("""
+    0 @I1@ INDI
+    +1 NAME Private
+    -1 SOUR @S1@
+    -1 _KIT @X1@
+    -0 @S1@ SOUR
+    -1 SNOTE @N1@
+    -0 @N1@ SNOTE Sam lent it
+    -1 CONT in May.
+    -1 SOUR @S1@
+    -0 @X1@ _DNA @X2@
+    -0 @X2@ _LAB
+    -1 _FOR @I2@
+    0 @I2@ INDI
+    1 DEAT Y
+    """)
+}
+
+test "a record stays if anything that stays leads to it, or if nothing ever did" {
+  expect_changes("""
+    1 SUBM @U1@
+    0 @I1@ INDI
+    +1 NAME Private
+    -1 SUBM @U1@
+    -1 SOUR @S1@
+    -1 SNOTE @N1@
+    -1 SNOTE @N2@
+    0 @I2@ INDI
+    1 DEAT Y
+    2 SOUR @S1@
+    0 @U1@ SUBM
+    1 NAME Ann
+    0 @S1@ SOUR
+    1 SNOTE @N1@
+    0 @N1@ SNOTE Cited by a source that's cited
+    0 @N2@ SNOTE Cited by a source that isn't
+    0 @S2@ SOUR
+    1 SNOTE @N2@
+    0 @X1@ _LOOP @X2@
+    0 @X2@ _LOOP @X1@
+    """)
+}
+
+test "a removed line doesn't keep a record, though its own record stays" {
+  expect_changes("""
+    0 @X1@ _ALBUM
+    -1 _PAGE @N1@
+    -2 RESN PRIVACY
+    -0 @N1@ SNOTE Sam at five
+    -0 @X2@ _ALBUM
+    -1 RESN PRIVACY
+    -1 _PAGE @N2@
+    -0 @N2@ SNOTE Sam at six
+    """)
+}
