@@ -18,6 +18,13 @@ pub data Outcome { report: Report, clean_copy: List<u8>?, hiding: Hiding? = none
 // What came of asking for a tree's private copy.
 pub type Hiding = done(Headcount) | stopped_by_errors
 
+pub fn Hiding.summary(self) -> Text {
+  match self {
+    :done(people) => "people hidden: {people.hidden} of {people.total}"
+    :stopped_by_errors => "no private copy until the errors are mended"
+  }
+}
+
 // The tree is made of these entries, and the report has its skipped levels and its one-way links.
 spec fn is_checked(entries: [Entry], tree: Tree, report: Report) -> Bool {
   tree.outline.nests(entries)

@@ -1,10 +1,11 @@
-// gedcheck [FILE] [--out FILE | --check]
+// gedcheck [FILE] [--out FILE | --check] [--private YEAR]
 //
 // Reports a GEDCOM 7.0 file's problems on standard error, and prints a clean copy of it.
 import cli
 import io
 import printf
-import ./gedcom { Outcome }
+import ./dates { Year }
+import ./gedcom { Hiding }
 import ./report { Report }
 import ./syntax
 
@@ -13,17 +14,18 @@ data Options {
   file: cli.FileOrDash?,  // the tree, or else standard input
   out: cli.File?,         // save the copy here, and don't print it
   check: Bool,            // only report, and make no copy
+  private: Year?,         // hide what's marked, and whoever isn't dead or dated before YEAR
 } where not (check and out is not none), "--check makes no copy, so it can't go with --out"
 
 Options is cli.Cli {
-  file as "FILE", out as "-o --out FILE", check as "-c --check"
+  file as "FILE", out as "-o --out FILE", check as "-c --check", private as "--private YEAR"
 }
 
 spec fn was_printed(message: Str) -> Bool {
   any io.print_error(text) returned _ { text.ends_with(message) }
 }
 
-fn print_report(file_name: Str, report: Report) {
+fn print_report(file_name: Str, report: Report, hiding: Hiding?) {
   claim every finding in report.findings { was_printed(finding.shown()) }
 
   name = printf.replace_control_chars(file_name)
@@ -35,10 +37,30 @@ fn print_report(file_name: Str, report: Report) {
   }
 
   io.print_error("{name}: {report.summary()}")
+  if hiding is some(outcome) { io.print_error("{name}: {outcome.summary()}") }
 }
 
-fn write_copy(out: Path?, clean_copy: [u8]) {
+// A private copy never replaces a file, which might be the only full tree.
+fn write_copy(out: Path?, clean_copy: [u8], is_private: Bool) {
   claim if succeeds and out is none { io.printed() == clean_copy }
+  claim never uses files except [io.save_new, save_or_print]
+  claim before save_or_print(to, bytes) {
+    to == out and bytes == clean_copy and (out is none or not is_private)
+  }
+
+  claim before io.save_new(to, bytes, _) { out == to and bytes == clean_copy and is_private }
+  claim if succeeds { save_or_print returned _ or io.save_new returned _ }
+
+  if is_private and out is some(path) {
+    io.save_new(path, clean_copy)
+  } else {
+    save_or_print(out, clean_copy)
+  }
+}
+
+fn save_or_print(out: Path?, clean_copy: [u8]) {
+  claim if succeeds and out is none { io.printed() == clean_copy }
+  claim before io.save_or_print(to, _) { to == out }
   claim if succeeds {
     any io.save_or_print(to, _) returned _ { to == out }
   }
@@ -81,47 +103,54 @@ spec fn is_input(options: Options, input: [u8]) -> Bool {
 fn run(options: Options) -> u8 {
   // One input is checked, and the exit code says whether that has errors.
   claim gedcom.process.calls.size <= 1
-  claim before gedcom.process(checked) { is_input(options, checked) }
+  claim before gedcom.process(checked, year) {
+    is_input(options, checked) and year == options.private
+  }
+
   claim (result == 2) == (io.reader_or_stdin failed _ or io.Reader.read_all failed _)
   claim result <= 3 and (result == 3) == write_copy failed _
   claim if result <= 1 {
-    any gedcom.process(_) returned checked {
+    any gedcom.process(_, _) returned checked {
       (result == 0) == every finding in checked.report.findings { finding.severity is :warning }
     }
   }
 
   // Its report is printed, unless it couldn't be read.
   claim if result != 2 {
-    any gedcom.process(_) returned checked {
-      any print_report(_, printed) returned _ { printed == checked.report }
+    any gedcom.process(_, _) returned checked {
+      any print_report(_, printed, hiding) returned _ {
+        printed == checked.report and hiding == checked.hiding
+      }
     }
   }
 
   // Its copy is written once, to where the options say, or else the exit code says that it wasn't.
   claim write_copy.calls.size <= 1
-  claim before write_copy(out, written) {
+  claim before write_copy(out, written, is_private) {
     not options.check
+      and is_private == (options.private is not none)
       and out == options.out?.path()
-      and any gedcom.process(_) returned checked { checked.clean_copy == written }
+      and any gedcom.process(_, _) returned checked { checked.clean_copy == written }
   }
 
   claim if result <= 1 and not options.check {
-    write_copy returned _ or any gedcom.process(_) returned checked { checked.clean_copy is none }
+    write_copy returned _
+      or any gedcom.process(_, _) returned checked { checked.clean_copy is none }
   }
 
   // Nothing is written unless the input is a tree.
-  claim before write_copy(_, _) {
-    any gedcom.process(checked) returned _ { syntax.is_tree(checked) }
+  claim before write_copy(_, _, _) {
+    any gedcom.process(checked, _) returned _ { syntax.is_tree(checked) }
   }
 
   input = io.reader_or_stdin(options.file?.path()).read_all() catch e {
     return io.report(2, "gedcheck: {e}")
   }
 
-  outcome = gedcom.process(input)
-  print_report(options.file?.text() else "-", outcome.report)
+  outcome = gedcom.process(input, options.private)
+  print_report(options.file?.text() else "-", outcome.report, outcome.hiding)
   if not options.check and outcome.clean_copy is some(clean_copy) {
-    write_copy(options.out?.path(), clean_copy) catch e {
+    write_copy(options.out?.path(), clean_copy, options.private is not none) catch e {
       return io.report(3, "gedcheck: the copy wasn't written: {e}")
     }
   }

@@ -1,7 +1,7 @@
 // These tests run the real main on a simulated machine.
 import server/scenarios {
-  CommandResult, check_all_or_nothing, read_file, read_file_bytes, run_command, start_command,
-  write_file,
+  CommandResult, check_all_or_nothing, check_concurrent, read_file, read_file_bytes, run_command,
+  start_command, write_file,
 }
 import ./helpers { copy_of, tree }
 
@@ -181,5 +181,84 @@ test "a reader that goes away ends the tool with 141" with scenarios {
     process = start_command("good.ged")
     process.close_output()
     expect process.wait_for_exit(1m) == 141
+  })
+}
+
+fn private_good() -> Text { "\u{FEFF}{good().replace("Ann", "Private")}" }
+
+const private_report = "good.ged: 0 errors, 0 warnings\ngood.ged: people hidden: 1 of 1\n"
+
+test "--private takes a year from 1 to 9999" with scenarios {
+  with_tool(() => {
+    for year in [1, 1920, 9999] {
+      expect run_command("--private {year} good.ged")
+        == CommandResult { stdout: private_good(), stderr: private_report }
+    }
+
+    for year in ["0", "10000", "-5", "19.5", "soon", "99999999999999999999", ""] {
+      result = run_command("good.ged --private {year}")
+      expect result.exit_code == 2 and result.stdout == ""
+    }
+  })
+}
+
+test "--private reports on the whole input, and --check gives the same report" with scenarios {
+  with_tool(() => {
+    input = tree("0 @I1@ INDI\n  1 _DNA kit").replace("\n", "\r\n")
+    stderr = run_command("", input: input).stderr + "-: people hidden: 1 of 1\n"
+    expect stderr.contains("-:5: warning: _DNA")
+    expect run_command("--private 1920", input: input)
+      == CommandResult { stdout: private_good(), stderr }
+    expect run_command("--private 1920 --check", input: input) == CommandResult { stderr }
+  })
+}
+
+test "a tree with errors gets no private copy" with scenarios {
+  with_tool(() => {
+    stderr =
+      run_command("bad.ged").stderr + "bad.ged: no private copy until the errors are mended\n"
+    for options in ["", "--check", "-o new.ged", "-o good.ged"] {
+      expect run_command("--private 1920 bad.ged {options}")
+        == CommandResult { exit_code: 1, stderr }
+      expect read_file("good.ged") == good() and read_file("new.ged") is none
+    }
+  })
+}
+
+test "--private changes nothing for a file that's refused" with scenarios {
+  input = each("", "Dear Ann", "PK\u{0}", "0\u{0} \u{0}", "0 HEAD\n1 GEDC\n2 VERS 5.5.1\n")
+  with_tool(() => {
+    expect run_command("--private 1920 -o new.ged", input: input) == run_command("", input: input)
+    expect read_file("new.ged") is none
+  })
+}
+
+test "a private copy is saved as it would be printed, but never over a file" with scenarios {
+  with_tool(() => {
+    expect run_command("--private 1920 good.ged -o new.ged")
+      == CommandResult { stderr: private_report }
+    expect read_file("new.ged") == private_good()
+
+    write_file("empty.ged", "")
+    for out in ["good.ged", "./good.ged", "bad.ged", "new.ged", "empty.ged"] {
+      before = read_file(out.trim_prefix("./"))
+      expect run_command("--private 1920 good.ged -o {out}") == CommandResult {
+        exit_code: 3,
+        stderr: "{private_report}gedcheck: the copy wasn't written: \"{out}\": it already exists\n",
+      }
+
+      expect read_file(out.trim_prefix("./")) == before
+    }
+  })
+}
+
+test "whatever fails, a private copy is saved whole or not at all" with scenarios {
+  with_tool(() => check_all_or_nothing("--private 1920 good.ged -o new.ged"))
+}
+
+test "of two private copies that are saved at once, neither replaces the other" with scenarios {
+  with_tool(() => {
+    write_file("dead.ged", tree("0 @I1@ INDI\n1 DEAT Y"))
+    check_concurrent("--private 1920 good.ged -o new.ged", "--private 1920 dead.ged -o new.ged")
   })
 }
