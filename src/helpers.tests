@@ -33,7 +33,7 @@ pub fn classified(file: [u8]) -> Tree {
 }
 
 // Returns the records of the private copy for 1920, which has to have no errors of its own.
-pub fn private_records(records: Str) -> Text {
+fn private_records(records: Str) -> Text {
   file = tree(records)
   expect errors(file) == []
   private = gedcom.process(file, 1920).clean_copy else panic("no copy")
@@ -43,4 +43,17 @@ pub fn private_records(records: Str) -> Text {
   text = private.utf8_lossy()
   expect text.starts_with("\u{FEFF}{before}") and text.ends_with(after)
   text.trim_prefix("\u{FEFF}{before}").trim_suffix(after)
+}
+
+// Checks that the private copy loses just the lines that begin with "-", and gains those that begin
+// with "+".
+pub fn expect_changes(changes: Str) {
+  expect private_records(without(changes, "+")) == without(changes, "-")
+}
+
+pub fn without(changes: Str, sign: Str) -> Text {
+  changes.lines()
+    .filter(line => not line.starts_with(sign))
+    .map(line => line.trim_prefix("+").trim_prefix("-"))
+    .join("\n")
 }

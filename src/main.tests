@@ -225,6 +225,15 @@ test "a tree with errors gets no private copy" with scenarios {
   })
 }
 
+test "a one-way link stops a private copy" with scenarios {
+  with_tool(() => {
+    write_file("tree.ged", tree("0 @I1@ INDI\n1 NAME Sam /Ng/\n1 FAMC @F1@\n0 @F1@ FAM\n1 NCHI 1"))
+    result = run_command("--private 1920 tree.ged")
+    expect result.exit_code == 1 and result.stdout == ""
+    expect result.stderr.ends_with("\ntree.ged: no private copy until the errors are mended\n")
+  })
+}
+
 test "--private changes nothing for a file that's refused" with scenarios {
   input = each("", "Dear Ann", "PK\u{0}", "0\u{0} \u{0}", "0 HEAD\n1 GEDC\n2 VERS 5.5.1\n")
   with_tool(() => {

@@ -1,17 +1,4 @@
-import ./helpers { declaring, private_records }
-
-// Checks that the private copy loses just the lines that begin with "-", and gains those that begin
-// with "+".
-fn expect_changes(changes: Str) {
-  expect private_records(without(changes, "+")) == without(changes, "-")
-}
-
-fn without(changes: Str, sign: Str) -> Text {
-  changes.lines()
-    .filter(line => not line.starts_with(sign))
-    .map(line => line.trim_prefix("+").trim_prefix("-"))
-    .join("\n")
-}
+import ./helpers { declaring, expect_changes }
 
 test "a hidden person or family keeps just its own links, with nothing under them" {
   expect_changes(
