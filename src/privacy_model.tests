@@ -1,0 +1,252 @@
+// Compares private copies with a slow model, which follows the ticket's rules one by one and shares
+// no code with the program.
+import ./gedcom
+import ./helpers { declaring, errors, tree }
+
+type Few = Int where 0 <= it <= 2
+
+table Sort | letter: Str | tag: Str {
+  person   | "I"         | "INDI"
+  family   | "F"         | "FAM"
+  other    | "X"         | "_THING"
+}
+
+data Record { sort: Sort, number: Few }
+
+fn Record.id(self) -> Text { "@{@sort.letter}{@number}@" }
+
+// Each of these may be in a record of any sort.
+type Detail =
+  | mark
+  | event(birth: Bool, year: Few, is_marked: Bool)
+  | death
+  | pointer(Record, is_marked: Bool)
+  | pointer_in_pointer(Record, Record)
+
+data Tie { person: Few, family: Few, is_child: Bool, is_marked: Bool }
+
+fn mark_at(level: Int, is_marked: Bool) -> Text {
+  if is_marked { "{level} _RULE PRIVACY\n" } else { "" }
+}
+
+fn written(detail: Detail, owner: Sort) -> Text {
+  match detail {
+    :mark => if owner is :other { "1 RESN PRIVACY\n" } else { "1 RESN CONFIDENTIAL\n" }
+    :event(birth, year, is_marked) => {
+      tag = if birth and owner is :person { "BIRT" } else { "CENS" }
+      "1 {tag}\n2 DATE {1918 + year}\n{mark_at(2, is_marked)}"
+    }
+    :death => if owner is :family { "1 DIV Y\n" } else { "1 DEAT Y\n" }
+    :pointer(to, is_marked) => "1 _SEE {to.id()}\n{mark_at(2, is_marked)}"
+    :pointer_in_pointer(outer, inner) => "1 _SEE {outer.id()}\n2 _ALSO {inner.id()}\n"
+  }
+}
+
+// Writes three records of each sort. A record can have only one RESN, so no detail is repeated.
+fn file_of(details: [(Record, Detail)], ties: [Tie]) -> Text {
+  var text = declaring([("_RULE", "RESN")]) + "\n"
+  for number in 0..3 {
+    for sort in Sort.all {
+      record = Record { sort, number }
+      text.add("0 {record.id()} {sort.tag}\n")
+      for detail in Set.of(details.filter(d => d.0 == record).map(d => written(d.1, sort))) {
+        text.add(detail)
+      }
+
+      for tie in ties {
+        under = "2 _ABOUT a link\n{mark_at(2, tie.is_marked)}"
+        if sort is :person and tie.person == number {
+          text.add("1 {if tie.is_child { "FAMC" } else { "FAMS" }} @F{tie.family}@\n{under}")
+        } else if sort is :family and tie.family == number {
+          text.add("1 {if tie.is_child { "CHIL" } else { "WIFE" }} @I{tie.person}@\n{under}")
+        }
+      }
+    }
+  }
+
+  tree(text.trim_end())
+}
+
+data Row { text: Text, level: Int, id: Text, tag: Text, value: Text, parent: Int?, record: Int }
+
+fn rows_of(file: Str) -> List<Row> {
+  var rows = List<Row>()
+  for at, text in file.lines() {
+    var words = text.words().map(word => "{word}")
+    level = words.remove(0).to_int() else panic("no level")
+    id = if words[0].starts_with("@") { words.remove(0) } else { "" }
+    parent = rows.find_last_where(row => row.level < level)
+    record = if parent is some(above) { rows[above].record } else { at }
+    rows.push(Row { text, level, id, tag: words[0], value: words[1..].join(" "), parent, record })
+  }
+
+  rows
+}
+
+// Adds each row that the rule calls for, given those so far, until there are no more.
+fn closure(rows: [Row], rule: fn(Int, Set<Int>) -> Bool) -> Set<Int> {
+  var found = Set<Int>()
+  while range_of(rows).first_where(at => not found.has(at) and rule(at, found)) is some(next) {
+    found.add(next)
+  }
+
+  found
+}
+
+fn range_of(rows: [Row]) -> List<Int> { List.filled_by(rows.size, at => at) }
+
+fn has_child(rows: [Row], parent: Int, is_wanted: fn(Int) -> Bool) -> Bool {
+  range_of(rows).any(at => rows[at].parent == parent and is_wanted(at))
+}
+
+fn points_into(rows: [Row], at: Int, targets: Set<Int>) -> Bool {
+  targets.any(target => rows[target].id != "" and rows[target].id == rows[at].value)
+}
+
+fn is_marked(rows: [Row], at: Int) -> Bool {
+  has_child(rows, at, child => rows[child].tag is "RESN" | "_RULE")
+}
+
+fn has_event(rows: [Row], at: Int, tags: [Str], years: [Str]) -> Bool {
+  has_child(rows, at, event => {
+    tags.has(rows[event].tag) and has_child(rows, event, date => years.has(rows[date].value))
+  })
+}
+
+fn has_link(rows: [Row], at: Int, tag: Str, targets: Set<Int>) -> Bool {
+  has_child(rows, at, link => rows[link].tag == tag and points_into(rows, link, targets))
+}
+
+// Rules 2 to 5, for people. A family is in `aged` if it makes its partners old.
+fn hidden_people(rows: [Row]) -> Set<Int> {
+  aged = closure(rows, (at, found) => {
+    if rows[at].tag is not "INDI" | "FAM" or has_event(rows, at, ["BIRT"], ["1920"]) {
+      return false
+    }
+
+    has_event(rows, at, ["BIRT", "CENS"], ["1918", "1919"])
+      or has_link(rows, at, "FAMS", found)
+      or has_link(rows, at, "CHIL", found)
+  })
+
+  closure(rows, (at, _) => {
+    rows[at].tag == "INDI"
+      and (is_marked(rows, at)
+        or not (aged.has(at) or has_child(rows, at, e => rows[e].tag == "DEAT")))
+  })
+}
+
+// Rules 6 and 7.
+fn removed_rows(rows: [Row], people: Set<Int>) -> Set<Int> {
+  families = closure(rows, (at, _) => {
+    rows[at].tag == "FAM" and (is_marked(rows, at) or has_link(rows, at, "WIFE", people))
+  })
+
+  closure(rows, (at, found) => {
+    row = rows[at]
+    if row.tag is "INDI" | "FAM" | "FAMS" | "FAMC" | "WIFE" | "CHIL" { return false }
+    people.has(row.record)
+      or families.has(row.record)
+      or points_into(rows, at, people)
+      or points_into(rows, at, found)
+      or is_marked(rows, at)
+      or (row.parent is some(parent)
+        and (found.has(parent) or is_marked(rows, parent) or points_into(rows, parent, people)))
+  })
+}
+
+// Rule 8.
+fn leftover_records(rows: [Row], removed: Set<Int>) -> Set<Int> {
+  led_to = closure(rows, (at, found) => {
+    rows[at].tag == "_THING" and range_of(rows).any(from => {
+      rows[from].value == rows[at].id and (removed.has(from) or found.has(rows[from].record))
+    })
+  })
+
+  needed = closure(rows, (at, found) => {
+    led_to.has(at) and range_of(rows).any(from => {
+      rows[from].value == rows[at].id
+        and not removed.has(from)
+        and (found.has(rows[from].record) or not led_to.has(rows[from].record))
+    })
+  })
+
+  led_to.difference(needed)
+}
+
+test "a private copy is the model's, and has no errors" (
+  details: [(Record, Detail)],
+  ties: [Tie],
+  are_dead: [Bool; 3],
+) {
+  // Few people would be visible if it were left to the details.
+  var all_details = copy details
+  for number in 0..3 {
+    if are_dead[number] { all_details.push((Record { sort: :person, number }, :death)) }
+  }
+
+  file = file_of(all_details, ties)
+  rows = rows_of(file)
+  people = hidden_people(rows)
+  removed = removed_rows(rows, people)
+  leftovers = leftover_records(rows, removed)
+  var expected = "\u{FEFF}"
+  for at, row in rows {
+    if not removed.has(at) and not leftovers.has(row.record) { expected.add("{row.text}\n") }
+    if people.has(at) { expected.add("1 NAME Private\n") }
+  }
+
+  outcome = gedcom.process(file, 1920)
+  expect outcome.clean_copy?.utf8_lossy() == expected
+  expect outcome.hiding?.summary() == "people hidden: {people.size} of 3"
+  expect errors(expected) == []
+}
+
+const sample: [u8] = embed "../test/every_record.ged"
+
+// Returns each line with all the lines that it's under.
+fn paths_in(file: Str) -> List<Text> {
+  var paths = List<Text>()
+  for row in rows_of(file) {
+    paths.push(if row.parent is some(parent) { "{paths[parent]} > {row.text}" } else { row.text })
+  }
+
+  paths
+}
+
+test "whichever line of a full sample is marked, what must hold of a private copy does" {
+  declared = sample.utf8_lossy()
+    .replace("1 SCHMA", declaring([("_RULE", "RESN")]))
+    .replace("1 RESN CONFIDENTIAL, LOCKED\n", "")
+  rows = rows_of(declared)
+  for at, row in rows {
+    if row.tag is "CONT" | "TRLR" { continue }
+    var lines = rows.map(each => "{each.text}\n")
+    end = range_of(rows).first_where(next => next > at and rows[next].tag != "CONT")
+      else panic("no TRLR")
+    lines.insert(end, "{mark_at(row.level + 1, true)}{row.level + 1} _SECRET\n")
+    file = lines.join("")
+    private = gedcom.process(file, 1950).clean_copy else panic("no copy")
+    expect errors(private) == []
+
+    kept = paths_in(private.utf8_lossy().trim_prefix("\u{FEFF}").replace("1 NAME Private\n", ""))
+    expect not kept.any(path => path.ends_with("_SECRET") or path.ends_with("PRIVACY"))
+
+    var unmatched = kept[..]
+    for path in paths_in(file) {
+      if unmatched.first() == path {
+        unmatched = unmatched[1..]
+      } else {
+        expect not is_place_in_family(path)
+      }
+    }
+
+    expect unmatched.is_empty()
+  }
+}
+
+fn is_place_in_family(path: Str) -> Bool {
+  ["INDI > 1 FAMS", "INDI > 1 FAMC", "FAM > 1 HUSB", "FAM > 1 WIFE", "FAM > 1 CHIL"].any(link => {
+    path.contains(link) and path.count(" > ") == 1
+  })
+}
