@@ -35,3 +35,38 @@ expect_summary wide.ged 1 '100,000 errors, 0 warnings'
 
 awk 'BEGIN { for (i = 0; i < 200000; i++) print i " _X @VOID@" }' | tree deep.ged
 expect_summary deep.ged 0 '0 errors, 2 warnings'
+
+# The private copy of the first file has to be the second, printed or saved.
+expect_private() {
+  "$PROGRAM" --private 1920 "$1" > out 2> err
+  [ "$(tail -n 1 err)" = "$1: people hidden: $3" ] || { tail -n 1 err; exit 1; }
+  cmp "$2" out
+  "$PROGRAM" --private 1920 "$1" -o "private.$1" 2> err
+  cmp out "private.$1"
+}
+
+# One date makes 50,000 generations above it old, and none of those below.
+generations() {
+  awk -v is_private="$1" 'BEGIN { for (i = 1; i <= 100000; i++) {
+    print "0 @I" i "@ INDI\n1 NAME " (is_private && i > 50000 ? "Private" : "Ann /Ng/")
+    if (i == 50000) print "1 BIRT\n2 DATE ABT 1900"
+    print "1 FAMS @F" i "@\n1 FAMC " (i > 1 ? "@F" i - 1 "@" : "@VOID@")
+    print "0 @F" i "@ FAM\n1 WIFE @I" i "@\n1 CHIL " (i < 100000 ? "@I" i + 1 "@" : "@VOID@")
+  } }'
+}
+generations 0 | tree generations.ged
+generations 1 | tree expected
+expect_private generations.ged expected '50000 of 100000'
+
+# A hidden person has many lines and a deep one, and long chains of records lead to and from them.
+awk 'BEGIN {
+  print "0 @I1@ INDI\n1 SNOTE @N1@"
+  for (i = 1; i <= 100000; i++) print "1 CENS\n2 DATE 1950"
+  for (i = 1; i <= 100000; i++) print i " _X @VOID@"
+  for (i = 1; i <= 100000; i++) {
+    print "0 @N" i "@ SNOTE Text\n1 _NEXT @N" i % 100000 + 1 "@"
+    print "0 @X" i "@ _LINK " (i < 100000 ? "@X" i + 1 "@" : "@I1@")
+  }
+}' | tree chains.ged
+printf '0 @I1@ INDI\n1 NAME Private\n' | tree expected
+expect_private chains.ged expected '1 of 1'
