@@ -1,5 +1,6 @@
 // Compares private copies with a slow model, which follows the ticket's rules one by one and shares
 // no code with the program.
+import sim
 import ./gedcom
 import ./helpers { declaring, errors, tree }
 
@@ -174,18 +175,30 @@ fn leftover_records(rows: [Row], removed: Set<Int>) -> Set<Int> {
   led_to.difference(needed)
 }
 
-test "a private copy is the model's, and has no errors" (
-  details: [(Record, Detail)],
-  ties: [Tie],
-  are_dead: [Bool; 3],
-) {
-  // Few people would be visible if it were left to the details.
-  var all_details = copy details
-  for number in 0..3 {
-    if are_dead[number] { all_details.push((Record { sort: :person, number }, :death)) }
-  }
+fn draw_record() -> Record { Record { sort: sim.one_of(Sort.all), number: Sim.below(3) } }
 
-  file = file_of(all_details, ties)
+fn draw_detail() -> Detail {
+  is_marked = Sim.below(5) == 0
+  match Sim.below(12) {
+    0 => :mark
+    1..=2 => :death
+    3..=6 => :event(Sim.below(2) == 0, Sim.below(3), is_marked)
+    7..=10 => :pointer(draw_record(), is_marked)
+    else => :pointer_in_pointer(draw_record(), draw_record())
+  }
+}
+
+// The rules only meet in a tree with many details, so these are drawn evenly, and not as a list.
+test "a private copy is the model's, and has no errors" (_run: u32) {
+  details = List.filled_by(8 + Sim.below(16), _ => (draw_record(), draw_detail()))
+  ties = List.filled_by(Sim.below(6), _ => Tie {
+    person: Sim.below(3),
+    family: Sim.below(3),
+    is_child: Sim.below(2) == 0,
+    is_marked: Sim.below(5) == 0,
+  })
+
+  file = file_of(details, ties)
   rows = rows_of(file)
   people = hidden_people(rows)
   removed = removed_rows(rows, people)
