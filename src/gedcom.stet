@@ -120,6 +120,7 @@ fn check_and_copy(input: [u8], private: Year?) -> Outcome {
 fn check(entries: [Entry], edit report: Report) -> (Tree, Records) {
   proved require lines.are_in_order(entries)
   claim report.keeps(old report)
+  claim if succeeds { result.1.is_index_of(result.0) }
   claim if succeeds {
     any structures.classify(_, _) returned classified { is_checked(entries, classified, report) }
   }

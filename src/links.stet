@@ -185,8 +185,26 @@ fn link_at(tree: Tree, index: Records, pointer: Id) -> Link? {
   Link { tie: Tie { person, family, role }, side, is_own, pointer }
 }
 
+// The line is a person's own FAMC or FAMS, or a family's own HUSB, WIFE or CHIL.
+pub spec fn is_own_link(tree: Tree, pointer: Id) -> Bool {
+  record = tree.outline.nodes.get(Int(pointer))?.parent else return false
+  kind = tree.kind_at(Int(pointer))
+  tree.outline.nodes.get(Int(record)) is some(node)
+    and node.parent is none
+    and match tree.kind_at(Int(record)) {
+      some(:record_indi) => kind is some(:fams | :indi_famc)
+      some(:record_fam) => kind is some(:fam_husb | :fam_wife | :chil)
+      else => false
+    }
+}
+
 // Returns the role that a line states if it's a person's or a family's own link, even to @VOID@.
 pub fn own_role(tree: Tree, pointer: Id) -> Role? {
+  claim (result is not none) == is_own_link(tree, pointer)
+  claim if result is some(role) {
+    (role is :partner) == (tree.kind_at(Int(pointer)) is some(:fams | :fam_husb | :fam_wife))
+  }
+
   record = try tree.node(pointer).parent
   kind = try tree.kind(pointer)
   if tree.node(record).parent is not none or kind is :famc | :adop_famc { return none }

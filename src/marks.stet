@@ -1,12 +1,15 @@
 // Finds what the tree's owner has marked as confidential or private.
 import ./outline { Id }
 import ./schema { Schema }
+import ./selections { Selection }
 import ./structures { Tree }
 
 const secret_values: [Str; 2] = ["CONFIDENTIAL", "PRIVACY"]
 
-pub fn is_marked(tree: Tree, id: Id) -> Bool {
-  tree.node(id).children.any(child => is_mark(tree, child))
+pub fn find_marked(tree: Tree) -> Selection {
+  claim result.flags.size == tree.outline.nodes.size
+
+  Selection.of(tree.outline, id => tree.node(id).children.any(child => is_mark(tree, child)))
 }
 
 // Inside an unfamiliar extension nothing has checked a RESN, so a doubtful one counts.

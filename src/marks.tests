@@ -13,9 +13,10 @@ fn marked_in(details: Str) -> List<Text> {
   ])
   file = tree("{declarations}\n0 @I1@ INDI\n{details}")
   found = classified(file)
+  marked = find_marked(found)
   var tags = List<Text>()
   for id: Id, node in found.outline.nodes {
-    if is_marked(found, id) { tags.push(node.line.tag) }
+    if marked.has(id) { tags.push(node.line.tag) }
   }
 
   tags

@@ -3,7 +3,6 @@ import ./dates { Year }
 import ./grammar
 import ./kinds { Kind }
 import ./links { Role }
-import ./marks
 import ./outline { Id }
 import ./records { Records }
 import ./selections { Selection, Step }
@@ -20,12 +19,37 @@ pub fn is_family(tree: Tree, id: Id) -> Bool {
 
 pub data Hidden { people: Selection, families: Selection }
 
-pub fn find_hidden(tree: Tree, index: Records, year: Year) -> Hidden {
+pub fn find_hidden(tree: Tree, index: Records, marked: Selection, year: Year) -> Hidden {
+  claim every id: Id {
+    if result.people.has(id) { is_person(tree, id) }
+  }
+
+  claim every id: Id {
+    if result.families.has(id) { is_family(tree, id) }
+  }
+
+  claim every id: Id, _ in tree.outline.nodes {
+    if marked.has(id) {
+      result.people.has(id) == is_person(tree, id)
+        and result.families.has(id) == is_family(tree, id)
+    }
+  }
+
+  // No stray date, and no wrong link to an old family, can show someone who's young and alive.
+  claim every id: Id, _ in tree.outline.nodes {
+    if is_person(tree, id) and is_born_late(tree, id, year) and not is_dead(tree, id) {
+      result.people.has(id)
+    }
+  }
+
+  claim every id: Id, _ in tree.outline.nodes {
+    if result.people.has(id) and is_dead(tree, id) { marked.has(id) }
+  }
+
   members = find_members(tree, index)
   old_records = find_old(tree, members, year)
   people = Selection.of(tree.outline, id => {
-    is_person(tree, id)
-      and (marks.is_marked(tree, id) or not (is_dead(tree, id) or old_records.has(id)))
+    is_person(tree, id) and (marked.has(id) or not (is_dead(tree, id) or old_records.has(id)))
   })
 
   with_hidden_partner = Set.of(
@@ -34,7 +58,7 @@ pub fn find_hidden(tree: Tree, index: Records, year: Year) -> Hidden {
       .map(member => member.family)
   )
   families = Selection.of(tree.outline, id => {
-    is_family(tree, id) and (marks.is_marked(tree, id) or with_hidden_partner.has(id))
+    is_family(tree, id) and (marked.has(id) or with_hidden_partner.has(id))
   })
 
   Hidden { people, families }
@@ -44,6 +68,8 @@ data Member { family: Id, person: Id, role: Role }
 
 // In a tree with no errors each person points back, so the families' links say it all.
 fn find_members(tree: Tree, index: Records) -> List<Member> {
+  claim every member in result { tree.kind_at(Int(member.family)) == :record_fam }
+
   var members = List<Member>()
   for id: Id, node in tree.outline.nodes {
     family = node.parent else continue
@@ -69,6 +95,11 @@ fn is_dead(tree: Tree, person: Id) -> Bool {
 // Returns the old people, and the families that show their partners to be old. Age passes from a
 // child to their family, and from a family to its partners, but never down to a child.
 fn find_old(tree: Tree, members: [Member], year: Year) -> Selection {
+  proved require every member in members { tree.kind_at(Int(member.family)) == :record_fam }
+  claim every id: Id, _ in tree.outline.nodes {
+    if is_person(tree, id) and is_born_late(tree, id, year) { not result.has(id) }
+  }
+
   born_late = Selection.of(tree.outline, id => is_person(tree, id) and is_born_late(tree, id, year))
   dated_early = Selection.of(tree.outline, id => {
     (is_person(tree, id) or is_family(tree, id))

@@ -1,4 +1,5 @@
 import ./helpers { classified, declaring, errors, tree }
+import ./marks
 import ./report { Report }
 
 // Returns the ids of the people and families that are hidden for 1920.
@@ -8,7 +9,7 @@ fn hidden_in(written: Str) -> List<Text> {
 
   var report = Report.new(), ids = List<Text>()
   found = classified(file)
-  hidden = find_hidden(found, records.index(found, edit report), 1920)
+  hidden = find_hidden(found, records.index(found, edit report), marks.find_marked(found), 1920)
   for id: Id, node in found.outline.nodes {
     if hidden.people.has(id) or hidden.families.has(id) { ids.push(node.line.xref else "no id") }
   }

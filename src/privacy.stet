@@ -1,6 +1,7 @@
 // Makes the lines of a private copy, from a tree that has no errors.
 import ./dates { Year }
 import ./lines { Entry, Line }
+import ./marks
 import ./outline { Id, Outline }
 import ./people
 import ./records { Records }
@@ -11,8 +12,11 @@ import ./structures { Tree }
 pub data Headcount { hidden: Int, total: Int }
 
 pub fn hide(entries: [Entry], tree: Tree, index: Records, year: Year) -> (List<Entry>, Headcount) {
-  hidden = people.find_hidden(tree, index, year)
-  kept = removal.find_kept(tree, index, hidden)
+  proved require index.is_index_of(tree)
+
+  marked = marks.find_marked(tree)
+  hidden = people.find_hidden(tree, index, marked, year)
+  kept = removal.find_kept(tree, index, marked, hidden)
   everyone = Selection.of(tree.outline, id => people.is_person(tree, id))
   headcount = Headcount { hidden: hidden.people.count(), total: everyone.count() }
   (entries.flat_map(entry => copied(entry, tree.outline, kept, hidden.people)), headcount)

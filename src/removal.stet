@@ -1,16 +1,24 @@
 // Decides which structures a private copy keeps.
 import ./kinds { Kind }
 import ./links
-import ./marks
 import ./outline { Id }
 import ./people { Hidden }
 import ./records { Records }
 import ./selections { Selection, Step }
 import ./structures { Tree }
 
-pub fn find_kept(tree: Tree, index: Records, hidden: Hidden) -> Selection {
-  fixed = Selection.of(tree.outline, id => is_fixed(tree, id))
-  concealed = find_concealed(tree, index, hidden)
+part removal_rules
+
+pub fn find_kept(tree: Tree, index: Records, marked: Selection, hidden: Hidden) -> Selection {
+  proved require index.is_index_of(tree)
+  claim keeps_parents(tree, result)
+  claim keeps_what_must_stay(tree, result)
+  claim keeps_no_marks(tree, marked, result)
+  claim keeps_only_links(tree, hidden, result)
+  claim keeps_pointers_sound(tree, index, hidden, result)
+
+  fixed = find_fixed(tree)
+  concealed = find_concealed(tree, index, marked, hidden)
   removed = Selection.of(tree.outline, id => concealed.has(id) and not fixed.has(id))
   without_leftovers(tree, index, fixed, removed)
 }
@@ -23,21 +31,86 @@ fn without_leftovers(
   fixed: Selection,
   removed: Selection,
 ) -> Selection {
-  var steps = List<Step>()
-  for id: Id, node in tree.outline.nodes {
-    if node.parent is some(parent) { steps.push(Step { from: parent, to: id }) }
-    if index.pointed_to(node) is some(record) and not fixed.has(record) {
-      steps.push(Step { from: id, to: record })
+  proved require index.is_index_of(tree)
+  proved require fixed.flags.size == removed.flags.size == tree.outline.nodes.size
+  proved require every id: Id { not (fixed.has(id) and removed.has(id)) }
+  proved require keeps_parents(tree, fixed)
+  claim keeps_parents(tree, result)
+  claim every id: Id, _ in tree.outline.nodes {
+    if fixed.has(id) { result.has(id) }
+  }
+
+  claim every id: Id { not (result.has(id) and removed.has(id)) }
+  claim every id: Id, node in tree.outline.nodes {
+    if result.has(id) and index.pointed_to(node) is some(record) {
+      result.has(record) or removed.has(record)
     }
   }
 
+  steps = steps_onward(tree, index).filter(step => not fixed.has(step.to))
   in_doubt = removed.spread(steps)
   safe = Selection.of(tree.outline, id => not in_doubt.has(id))
-  safe.spread(steps.filter(step => not removed.has(step.to)))
+  live_steps = steps.filter(step => not removed.has(step.to))
+  kept = safe.spread(live_steps)
+  prove every id: Id, _ in tree.outline.nodes {
+    if fixed.has(id) { safe.has(id) }
+  }
+
+  prove every id: Id, node in tree.outline.nodes {
+    if node.parent is some(parent) and safe.has(id) { safe.has(parent) }
+  }
+
+  prove every step in steps {
+    tree.outline.nodes.get(Int(step.to)) is some(node)
+      and (node.parent is none or node.parent == step.from)
+  }
+
+  kept
+}
+
+// A structure leads to its children, and to the record that it points to.
+fn steps_onward(tree: Tree, index: Records) -> List<Step> {
+  claim every id: Id, node in tree.outline.nodes {
+    (if node.parent is some(parent) { result.has(Step { from: parent, to: id }) })
+      and (if index.pointed_to(node) is some(record) { result.has(Step { from: id, to: record }) })
+  }
+
+  claim every step in result {
+    tree.outline.nodes.get(Int(step.to))?.parent == step.from
+      or (tree.outline.nodes.get(Int(step.from)) is some(node)
+        and index.pointed_to(node) == step.to)
+  }
+
+  var steps = List<Step>()
+  for id: Id, node in tree.outline.nodes {
+    if node.parent is some(parent) { steps.push(Step { from: parent, to: id }) }
+    if index.pointed_to(node) is some(record) { steps.push(Step { from: id, to: record }) }
+  }
+
+  steps
 }
 
 // These stay whatever happens to what's under them, or the copy would have errors or lose a family.
+fn find_fixed(tree: Tree) -> Selection {
+  claim result.flags.size == tree.outline.nodes.size
+  claim every id: Id { result.has(id) == must_stay(tree, id) }
+
+  var fixed = Selection.empty(tree.outline)
+  for id: Id, _ in tree.outline.nodes {
+    invariant fixed.flags.size == tree.outline.nodes.size
+    invariant every other: Id {
+      fixed.has(other) == (Int(other) < Int(id) and must_stay(tree, other))
+    }
+
+    if is_fixed(tree, id) { fixed.add(id) }
+  }
+
+  fixed
+}
+
 fn is_fixed(tree: Tree, id: Id) -> Bool {
+  claim result == must_stay(tree, id)
+
   people.is_person(tree, id)
     or people.is_family(tree, id)
     or links.own_role(tree, id) is not none
@@ -57,7 +130,7 @@ fn is_frame(tree: Tree, id: Id) -> Bool {
 }
 
 fn is_header(tree: Tree, id: Id) -> Bool {
-  tree.node(id).parent is none and tree.node(id).line.tag == "HEAD"
+  tree.node(id).parent is none and tree.kind(id) == :head and tree.node(id).line.tag == "HEAD"
 }
 
 fn is_in_header(tree: Tree, id: Id, kind: Kind) -> Bool {
@@ -66,30 +139,80 @@ fn is_in_header(tree: Tree, id: Id, kind: Kind) -> Bool {
 
 // Returns what's hidden or marked, and all that's under it or points to it, however indirectly.
 // Only a family may still be pointed to.
-fn find_concealed(tree: Tree, index: Records, hidden: Hidden) -> Selection {
+fn find_concealed(tree: Tree, index: Records, marked: Selection, hidden: Hidden) -> Selection {
+  claim every id: Id, _ in tree.outline.nodes {
+    if hidden.people.has(id) or hidden.families.has(id) or marked.has(id) { result.has(id) }
+  }
+
+  claim every id: Id, node in tree.outline.nodes {
+    if node.parent is some(parent) {
+      Int(parent) < tree.outline.nodes.size and (result.has(id) or not result.has(parent))
+    }
+  }
+
+  claim every id: Id, node in tree.outline.nodes {
+    if index.pointed_to(node) is some(record) and result.has(record) {
+      result.has(id) or tree.kind_at(Int(record)) == :record_fam
+    }
+  }
+
   var steps = List<Step>()
   for id: Id, node in tree.outline.nodes {
+    invariant every done: Id, earlier in tree.outline.nodes {
+      if Int(done) < Int(id) and earlier.parent is some(parent) {
+        steps.has(Step { from: parent, to: done })
+      }
+    }
+
+    invariant every done: Id, earlier in tree.outline.nodes {
+      if Int(done) < Int(id) and index.pointed_to(earlier) is some(record) {
+        steps.has(Step { from: record, to: done }) or tree.kind_at(Int(record)) == :record_fam
+      }
+    }
+
     if node.parent is some(parent) { steps.push(Step { from: parent, to: id }) }
     if index.pointed_to(node) is some(record) and not people.is_family(tree, record) {
       steps.push(Step { from: record, to: id })
     }
   }
 
-  secret = Selection.of(tree.outline, id => {
-    hidden.people.has(id) or hidden.families.has(id) or is_withheld(tree, id)
-  })
+  find_secret(tree, marked, hidden).spread(steps)
+}
 
-  secret.spread(steps)
+fn find_secret(tree: Tree, marked: Selection, hidden: Hidden) -> Selection {
+  claim result.flags.size == tree.outline.nodes.size
+  claim every id: Id, _ in tree.outline.nodes {
+    if hidden.people.has(id) or hidden.families.has(id) or marked.has(id) { result.has(id) }
+  }
+
+  var secret = Selection.empty(tree.outline)
+  for id: Id, _ in tree.outline.nodes {
+    invariant secret.flags.size == tree.outline.nodes.size
+    invariant every done: Id {
+      if Int(done) < Int(id)
+          and (hidden.people.has(done) or hidden.families.has(done) or marked.has(done)) {
+        secret.has(done)
+      }
+    }
+
+    if hidden.people.has(id) or hidden.families.has(id) or is_withheld(tree, marked, id) {
+      secret.add(id)
+    }
+  }
+
+  secret
 }
 
 // It's marked, or it would be an error without a child that's withheld. This recurses only into
 // required children, which the grammar nests just a few levels deep.
-fn is_withheld(tree: Tree, id: Id) -> Bool {
-  if marks.is_marked(tree, id) { return true }
+fn is_withheld(tree: Tree, marked: Selection, id: Id) -> Bool {
+  claim if marked.has(id) { result }
+
+  if marked.has(id) { return true }
   kind = tree.kind(id) else return false
   needs = structures.unmet_needs(kind, needed => {
     tree.node(id).children.any(child => {
-      tree.kind(child) == needed and (is_fixed(tree, child) or not is_withheld(tree, child))
+      tree.kind(child) == needed and (is_fixed(tree, child) or not is_withheld(tree, marked, child))
     })
   })
 

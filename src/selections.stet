@@ -3,11 +3,12 @@ import graph { Graph }
 import ./outline { Id, Outline }
 
 // There's a flag for each structure in the outline.
-pub type Selection { flags: List<Bool> }
+pub type Selection { pub readonly flags: List<Bool> }
 
 pub data Step { from: Id, to: Id }
 
 pub fn Selection.of(outline: Outline, is_selected: pure fn(Id) -> Bool) -> Selection {
+  claim result.flags.size == outline.nodes.size
   claim every id: Id {
     result.has(id) == (Int(id) < outline.nodes.size and is_selected(id))
   }
@@ -17,12 +18,20 @@ pub fn Selection.of(outline: Outline, is_selected: pure fn(Id) -> Bool) -> Selec
   Selection { flags }
 }
 
+pub fn Selection.empty(outline: Outline) -> Selection {
+  Selection { flags: List.filled(outline.nodes.size, false) }
+}
+
+pub fn Selection.add(edit self, id: Id) { @flags[Int(id)] = true }
+
 pub fn Selection.has(self, id: Id) -> Bool { @flags.get(Int(id)) == true }
 
 pub fn Selection.count(self) -> Int { @flags.count(flag => flag) }
 
 // Returns these structures, and all that any number of steps lead to from them.
 pub fn Selection.spread(self, steps: [Step]) -> Selection {
+  claim result.flags.size == @flags.size
+  claim every step in steps { Int(step.from) < @flags.size and Int(step.to) < @flags.size }
   claim every id: Id {
     if @has(id) { result.has(id) }
   }

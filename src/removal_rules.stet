@@ -1,0 +1,86 @@
+// What must hold of the structures that a private copy keeps, for the claims.
+part of removal
+
+// Nothing is left to fall under another parent.
+spec fn keeps_parents(tree: Tree, kept: Selection) -> Bool {
+  every id: Id, node in tree.outline.nodes {
+    if kept.has(id) and node.parent is some(parent) { kept.has(parent) }
+  }
+}
+
+spec fn is_person_or_family(tree: Tree, id: Id) -> Bool {
+  tree.outline.nodes.get(Int(id)) is some(node)
+    and node.parent is none
+    and tree.kind_at(Int(id)) is some(:record_indi | :record_fam)
+}
+
+// Everyone keeps their place in every family, and the file keeps its frame.
+spec fn keeps_what_must_stay(tree: Tree, kept: Selection) -> Bool {
+  every id: Id, _ in tree.outline.nodes {
+    if must_stay(tree, id) { kept.has(id) }
+  }
+}
+
+spec fn parent_of(tree: Tree, id: Id) -> Id? { tree.outline.nodes.get(Int(id))?.parent }
+
+spec fn is_top(tree: Tree, id: Id, tag: Str) -> Bool {
+  tree.outline.nodes.get(Int(id)) is some(node) and node.parent is none and node.line.tag == tag
+}
+
+spec fn is_head_child(tree: Tree, id: Id, kind: Kind) -> Bool {
+  tree.kind_at(Int(id)) == kind
+    and parent_of(tree, id) is some(head)
+    and is_top(tree, head, "HEAD")
+    and tree.kind_at(Int(head)) == :head
+}
+
+spec fn is_head_grandchild(tree: Tree, id: Id, above: Kind, kind: Kind) -> Bool {
+  tree.kind_at(Int(id)) == kind
+    and parent_of(tree, id) is some(parent)
+    and is_head_child(tree, parent, above)
+}
+
+spec fn must_stay(tree: Tree, id: Id) -> Bool {
+  opaque
+  is_person_or_family(tree, id)
+    or links.is_own_link(tree, id)
+    or is_top(tree, id, "HEAD")
+    or is_top(tree, id, "TRLR")
+    or is_head_child(tree, id, :gedc)
+    or is_head_child(tree, id, :schma)
+    or is_head_grandchild(tree, id, :gedc, :gedc_vers)
+    or is_head_grandchild(tree, id, :schma, :tag)
+}
+
+// Nothing that's marked, or is directly under something marked, stays unless it must.
+spec fn keeps_no_marks(tree: Tree, marked: Selection, kept: Selection) -> Bool {
+  every id: Id, node in tree.outline.nodes {
+    if kept.has(id) and (marked.has(id) or (node.parent is some(parent) and marked.has(parent))) {
+      must_stay(tree, id)
+    }
+  }
+}
+
+spec fn is_hidden(tree: Tree, hidden: Hidden, id: Id) -> Bool {
+  is_person_or_family(tree, id) and (hidden.people.has(id) or hidden.families.has(id))
+}
+
+// A hidden record keeps no child but its own links, and no grandchild.
+spec fn keeps_only_links(tree: Tree, hidden: Hidden, kept: Selection) -> Bool {
+  every id: Id, node in tree.outline.nodes {
+    if kept.has(id) and node.parent is some(parent) {
+      (not is_hidden(tree, hidden, parent) or links.is_own_link(tree, id))
+        and not (parent_of(tree, parent) is some(above) and is_hidden(tree, hidden, above))
+    }
+  }
+}
+
+// Apart from the lines that always stay, nothing points to a removed record or a hidden person.
+spec fn keeps_pointers_sound(tree: Tree, index: Records, hidden: Hidden, kept: Selection) -> Bool {
+  every id: Id, node in tree.outline.nodes {
+    if kept.has(id) and not must_stay(tree, id) and index.pointed_to(node) is some(record) {
+      kept.has(record)
+        and not (hidden.people.has(record) and tree.kind_at(Int(record)) == :record_indi)
+    }
+  }
+}
