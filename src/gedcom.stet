@@ -40,6 +40,19 @@ spec fn is_report_on(input: [u8], report: Report) -> Bool {
   }
 }
 
+// The copy is printed from just those lines of the input that `privacy.hide` returned for this
+// year.
+spec fn is_private_copy(input: [u8], year: Year, private_copy: [u8]) -> Bool {
+  any privacy.hide(entries, tree, _, given_year) returned (kept, _) {
+    lines.are_entries_of(entries, syntax.lines_of(input))
+      and tree.outline.nests(entries)
+      and tree.is_classified()
+      and given_year == year
+      and private_copy
+        == "\u{FEFF}".bytes + kept.flat_map(entry => entry.content.written() + ['\n'])
+  }
+}
+
 spec fn is_other_format(input: [u8]) -> Bool {
   frame.is_utf16(input)
     or frame.is_binary(input)
@@ -59,6 +72,10 @@ pub fn process(input: [u8], private: Year? = none) -> Outcome {
 
   claim if result.clean_copy is not none or result.hiding is not none {
     is_report_on(input, result.report)
+  }
+
+  claim if private is some(year) and result.clean_copy is some(private_copy) {
+    is_private_copy(input, year, private_copy)
   }
 
   // An error could hide the wrong lines.
@@ -92,6 +109,10 @@ fn check_and_copy(input: [u8], private: Year?) -> Outcome {
     (result.clean_copy is none) == result.report.has_errors()
   }
 
+  claim if succeeds and private is some(year) and result.clean_copy is some(private_copy) {
+    is_private_copy(input, year, private_copy)
+  }
+
   claim if succeeds { is_report_on(input, result.report) }
   claim if fails { is_other_format(input) }
   claim if frame.is_utf16(input) or frame.is_binary(input) or not syntax.is_tree(input) { fails }
@@ -120,7 +141,10 @@ fn check_and_copy(input: [u8], private: Year?) -> Outcome {
 fn check(entries: [Entry], edit report: Report) -> (Tree, Records) {
   proved require lines.are_in_order(entries)
   claim report.keeps(old report)
-  claim if succeeds { result.1.is_index_of(result.0) }
+  claim if succeeds {
+    result.0.outline.nests(entries) and result.0.is_classified() and result.1.is_index_of(result.0)
+  }
+
   claim if succeeds {
     any structures.classify(_, _) returned classified { is_checked(entries, classified, report) }
   }

@@ -9,34 +9,61 @@ import ./removal
 import ./selections { Selection }
 import ./structures { Tree }
 
+part privacy_lines
+
 pub data Headcount { hidden: Int, total: Int }
 
 pub fn hide(entries: [Entry], tree: Tree, index: Records, year: Year) -> (List<Entry>, Headcount) {
-  proved require index.is_index_of(tree)
+  proved require index.is_index_of(tree), is_in_order(tree.outline)
+  claim any marks.find_marked(_) returned all_marked {
+    any people.find_hidden(_, _, given, given_year) returned all_hidden {
+      given == all_marked
+        and given_year == year
+        and any removal.find_kept(_, _, _, _) returned all_kept {
+          removal.is_sound(tree, index, all_marked, all_hidden, all_kept)
+            and result.0 == private_lines(entries, tree.outline, all_kept, all_hidden.people)
+        }
+    }
+  }
 
   marked = marks.find_marked(tree)
   hidden = people.find_hidden(tree, index, marked, year)
   kept = removal.find_kept(tree, index, marked, hidden)
   everyone = Selection.of(tree.outline, id => people.is_person(tree, id))
   headcount = Headcount { hidden: hidden.people.count(), total: everyone.count() }
-  (entries.flat_map(entry => copied(entry, tree.outline, kept, hidden.people)), headcount)
+  (select_lines(entries, tree.outline, kept, hidden.people), headcount)
 }
 
-// Returns what the copy has in this line's place.
-fn copied(
-  entry: Entry,
+const private_name: Line = Line { level: 1, xref: none, tag: "NAME", payload: "Private" }
+
+fn select_lines(
+  entries: [Entry],
   outline: Outline,
   kept: Selection,
   hidden_people: Selection,
 ) -> List<Entry> {
-  id = structure_at(outline, entry.number)
-  if not kept.has(id) { return [] }
-  if not hidden_people.has(id) { return [entry] }
-  name = Line { level: 1, xref: none, tag: "NAME", payload: "Private" }
-  [entry, Entry { number: entry.number, content: :line(name) }]
+  proved require is_in_order(outline)
+  claim result == private_lines(entries, outline, kept, hidden_people)
+
+  var selected = List<Entry>()
+  for at, entry in entries {
+    invariant selected == private_lines(entries[..at], outline, kept, hidden_people)
+
+    id = structure_at(outline, entry.number)
+    if not kept.has(id) { continue }
+    selected.push(entry)
+    if hidden_people.has(id) {
+      selected.push(Entry { number: entry.number, content: :line(private_name) })
+    }
+  }
+
+  selected
 }
 
 // With no errors, each line either is a structure or continues the last one before it.
 fn structure_at(outline: Outline, number: Int) -> Id {
+  proved require is_in_order(outline)
+  claim every id: Id { holds_line(outline, id, number) == (id == result) }
+
   Id.at(outline.nodes, outline.nodes.partition_point(node => node.number <= number) - 1)
 }

@@ -11,11 +11,7 @@ part removal_rules
 
 pub fn find_kept(tree: Tree, index: Records, marked: Selection, hidden: Hidden) -> Selection {
   proved require index.is_index_of(tree)
-  claim keeps_parents(tree, result)
-  claim keeps_what_must_stay(tree, result)
-  claim keeps_no_marks(tree, marked, result)
-  claim keeps_only_links(tree, hidden, result)
-  claim keeps_pointers_sound(tree, index, hidden, result)
+  claim is_sound(tree, index, marked, hidden, result)
 
   fixed = find_fixed(tree)
   concealed = find_concealed(tree, index, marked, hidden)

@@ -1,6 +1,20 @@
 // What must hold of the structures that a private copy keeps, for the claims.
 part of removal
 
+pub spec fn is_sound(
+  tree: Tree,
+  index: Records,
+  marked: Selection,
+  hidden: Hidden,
+  kept: Selection,
+) -> Bool {
+  keeps_parents(tree, kept)
+    and keeps_what_must_stay(tree, kept)
+    and keeps_no_marks(tree, marked, kept)
+    and keeps_only_links(tree, hidden, kept)
+    and keeps_pointers_sound(tree, index, hidden, kept)
+}
+
 // Nothing is left to fall under another parent.
 spec fn keeps_parents(tree: Tree, kept: Selection) -> Bool {
   every id: Id, node in tree.outline.nodes {
