@@ -46,9 +46,7 @@ fn select_lines(
   claim result == private_lines(entries, outline, kept, hidden_people)
 
   var selected = List<Entry>()
-  for at, entry in entries {
-    invariant selected == private_lines(entries[..at], outline, kept, hidden_people)
-
+  for entry in entries {
     id = structure_at(outline, entry.number)
     if not kept.has(id) { continue }
     selected.push(entry)

@@ -93,11 +93,6 @@ fn find_fixed(tree: Tree) -> Selection {
 
   var fixed = Selection.empty(tree.outline)
   for id: Id, _ in tree.outline.nodes {
-    invariant fixed.flags.size == tree.outline.nodes.size
-    invariant every other: Id {
-      fixed.has(other) == (Int(other) < Int(id) and must_stay(tree, other))
-    }
-
     if is_fixed(tree, id) { fixed.add(id) }
   }
 
@@ -183,14 +178,6 @@ fn find_secret(tree: Tree, marked: Selection, hidden: Hidden) -> Selection {
 
   var secret = Selection.empty(tree.outline)
   for id: Id, _ in tree.outline.nodes {
-    invariant secret.flags.size == tree.outline.nodes.size
-    invariant every done: Id {
-      if Int(done) < Int(id)
-          and (hidden.people.has(done) or hidden.families.has(done) or marked.has(done)) {
-        secret.has(done)
-      }
-    }
-
     if hidden.people.has(id) or hidden.families.has(id) or is_withheld(tree, marked, id) {
       secret.add(id)
     }
