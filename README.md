@@ -5,6 +5,7 @@ Checks a GEDCOM 7.0 family tree, reports its problems by line, and prints a clea
     tmp/gedcheck examples/family.ged > tmp/clean.ged     # the report goes to standard error
     tmp/gedcheck examples/family.ged -o tmp/clean.ged    # save the copy, all or nothing
     tmp/gedcheck --check < examples/family.ged           # only report
+    tmp/gedcheck tree.ged --private 1920 -o shared.ged   # leave out the living
 
 The first of those reports:
 
@@ -17,9 +18,24 @@ The first of those reports:
 The exit code is 0 if there are no errors, 1 if there are, 2 for a wrong option or a file that can't be read, and 3 if the copy can't be saved. It doesn't show whether the report could be written: if standard error is full or closed, the report is lost and the code is the same.
 
 ## The copy
-The copy is the same lines in the same order, with a byte-order mark and LF endings, and without blank lines, indentation, a level's leading zeros or extra spaces before an id or a tag. No value is ever changed, so `ABT 1920` stays `ABT 1920`. A value begins one space after its tag, so `1 SEX  M` keeps both spaces, and is an error. **Errors aren't mended or dropped:** they're still in the copy, so share it once the exit code is 0.
+Without `--private`, the copy is the same lines in the same order, with a byte-order mark and LF endings, and without blank lines, indentation, a level's leading zeros or extra spaces before an id or a tag. No value is ever changed, so `ABT 1920` stays `ABT 1920`. A value begins one space after its tag, so `1 SEX  M` keeps both spaces, and is an error. **Errors aren't mended or dropped:** they're still in the copy, so share it once the exit code is 0.
 
 A file gets one error and no copy if it's in UTF-16, if it isn't text, as a GEDZIP archive isn't, if its header names another major version, such as 5.5.1, or if it isn't a tree. A tree has a readable line at level 0 with the tag HEAD or with an id, which an empty file or a letter doesn't. When there's no copy, the file that `--out` names is neither made nor changed.
+
+## A private copy
+`--private YEAR`, with a YEAR from 1 to 9999, leaves out the living and all that's marked. Only this option lets a copy lose lines. The whole input is checked and judged, and a tag that's declared as a standard one counts as that one.
+
+- Anything is **marked** if a RESN directly under it lists CONFIDENTIAL or PRIVACY, even an unfamiliar extension.
+- A person is **dead** if their DEAT, BURI or CREM has Y, a DATE or a PLAC.
+- A date is **early** if its latest year is below YEAR, after adding 10 for ABT, CAL or EST, adding 1792 to a French year and taking 3760 from a Hebrew one. A year BCE always is. AFT, FROM without TO, an empty date and an unfamiliar calendar never are.
+- A person is **old** if one of their events or attributes has an early DATE, or if they're a partner in a family that has such an event or attribute, or an old child. But nobody is old whose BIRT date names YEAR or later. Ordinances, NO and CHAN aren't events.
+- A person is **hidden** if they're marked, or neither dead nor old. A family is hidden if it's marked or a partner is hidden.
+
+A hidden person keeps their level 0 line and their own FAMC and FAMS lines, and gains `1 NAME Private`. A hidden family keeps its level 0 line and its own HUSB, WIFE and CHIL lines. Nothing stays under those links, or under any family's link to a hidden person. Anything else goes, with all that's under it, if it's marked or points to a hidden person or a removed record. So does any other record that only removed lines lead to, such as a hidden person's photograph. A record that nothing pointed to stays. NOTES.md says what happens if a line that the file can't do without is marked.
+
+The report ends with one more line, such as `tree.ged: people hidden: 2 of 5`, even with `--check`. A tree with errors gets no private copy, and exit code 1. `--out` saves only a new file: if the name is taken, it says `already exists` and exits with 3.
+
+**Read the copy before you share it.** Ids and the text that stays aren't searched for names, so `@MARY_HALE@`, or a note on her dead father that names her, is still there. And people with no dates may be hidden though they're long dead.
 
 ## What's checked
 - **Lines:** levels, tags, ids, `@@`, CONT, UTF-8 and banned characters.
@@ -44,12 +60,18 @@ A readable level is always believed, even in `1 @I2@ INDI` or in wrapped text su
 ## What's proved, and what's tested
 These are proved for any input, on runs that finish. That a run never panics or runs out of memory isn't proved.
 
-- **The copy** has each line that isn't blank, in order, and no others. Read again, each has the same level, id, tag and value, so no date changes and no extension gets another parent. An unreadable line is kept byte for byte. src/syntax.stet says what a line is, apart from the code. Wrapped text that begins with a number can pass for a line, and that it then loses nothing but spaces is only tested.
+- **The copy,** without `--private`, has each line that isn't blank, in order, and no others. Read again, each has the same level, id, tag and value, so no date changes and no extension gets another parent. An unreadable line is kept byte for byte. src/syntax.stet says what a line is, apart from the code. Wrapped text that begins with a number can pass for a line, and that it then loses nothing but spaces is only tested.
 - **One-way links.** Each link between a person and a family that the other record doesn't answer gets a finding on its own line, which names both records. It's an error for a record's own link, and otherwise a warning. The link check reports nothing else, whatever anyone's sex or number of parents or families. FAMS, FAMC, HUSB, WIFE and CHIL are all proved to count, and so is FAMC under BIRT, CHR, ADOP or SLGC.
   - This covers lines that have a place in the tree, and pointers that lead to a record of the right kind. Reporting other pointers, and following misspelled ones, are only tested.
   - That no other standard tag counts as a link is only tested, and so is reading what the header declares an extension tag to be, even among repeated or faulty declarations.
 - **Bad lines.** Each unreadable line is an error with its own number. So is a line that skips a level right after a structure's own line. Whatever came before it, a line other than CONT has a place in the tree if it's at level 0 or its parent has one, and it's under the parent that the levels give it. Guessing a mistyped line's level is only tested, and so is that the checks other than links then go on.
-- **Only another format is refused:** a file gets no copy if it isn't a tree, begins as UTF-16 does, or has a NUL byte and doesn't begin as a tree does. Any other goes without one only if it has a VERS line whose major version isn't 7. Either way it has an error. That a header which names another version is refused, and that no other VERS line counts, is only tested.
+- **Only another format is refused:** a file gets no copy if it isn't a tree, begins as UTF-16 does, or has a NUL byte and doesn't begin as a tree does. Any other goes without one only if it has a VERS line whose major version isn't 7, or has errors and `--private` is given. Either way it has an error. That a header which names another version is refused, and that no other VERS line counts, is only tested.
+- **A private copy** is made only if there are no errors, and is printed from the input's own lines, unchanged and in order, with `1 NAME Private` for each hidden person.
+  - Whatever stays has its original parent. Every person and family stays, with all their own links. A hidden record keeps nothing else.
+  - Nothing that was found to be marked stays, nor anything under it, apart from people, families, their own links, the trailer, and the header's HEAD, GEDC, VERS, SCHMA and TAG lines. Apart from those, nothing that stays points to a hidden person or a removed record.
+  - A marked person or family is hidden, and so is anyone who was found to be born in YEAR or later and not found to be dead. Someone who was found to be dead is hidden only if they're marked.
+  - Reading marks, deaths, dates and pointers is only tested. So are who else is hidden, which records are left over, that nothing more goes than the rules say, the count of people, and that the copy has no errors. The tests compare generated trees against a plain model, and mark each line of a full sample in turn.
+  - `--out` hands it only to the library function that saves a new file. That this never replaces one is tested, even when two runs save at once.
 - **An input that isn't a tree** never makes or changes a file.
 - **The command** checks all of the named file, or of standard input, and passes each finding to standard error. Unless it can't read the input or write the copy, it exits with 0 if there are no errors and with 1 if there are. With 0 or 1, and neither `--check` nor `--out`, standard output is exactly the copy, if there is one. With `--out`, the whole copy, however long, is handed to the library function that saves the file. That the file then holds them and nothing else is only tested, and so are how a finding is laid out, the order of the findings, and the meaning of the options.
 
