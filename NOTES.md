@@ -1,8 +1,9 @@
 # Notes
 
 ## Open questions about the spec
-- **What if a line that a private copy can't do without is marked?** Only an extension tag that's declared as RESN can do that, and the ticket's rule 7 would then leave errors or break a family. So a person's or a family's own link stays, and so do the header's HEAD, GEDC, VERS, SCHMA and TAG lines, with nothing else under them. Any other line goes, and takes with it a parent that can't be without it, as an OBJE record can't be without a FILE. The tree could be refused instead.
-- **Does a mark have to be spelled as the standard says?** Inside an unfamiliar extension a RESN isn't checked, so there `privacy` in lower case counts, and so does any RESN that has a CONT. They could instead be ignored, which would share more.
+- **What if `--drop` names a line that a private copy can't do without?** Rule 11 comes first, and it's treated as a marked line is. People, families and their own links stay, and so do the trailer and the header's HEAD, GEDC and VERS, with nothing else under them. So `--drop FAMC` removes an adoption's FAMC, but not a child's own. The header's SCHMA and TAG lines stay only if the tree needs a declaration for a record, a family's or a person's own link, a required line or a date. Any other line goes, and takes with it a parent that can't be without it, so `--drop NAME` removes each SUBM and REPO record. Such tags could be refused instead.
+- **What does `--drop CONT` leave out?** Half of a value would break rule 3, so a line that has a CONT goes whole, with all that's under it. The tag could be refused instead.
+- **Does `--drop _MEMO` remove NOTE lines, if _MEMO is declared as NOTE?** No, only the _MEMO lines, while `--drop NOTE` removes both. It could instead remove both too.
 
 ## Rules that must always hold
 1. Every one-way family link is reported, with both records named, and a two-way link never is.
@@ -18,6 +19,8 @@
 11. A private copy has no errors, and every person keeps their place in every family.
 12. Apart from `1 NAME Private`, each line of a private copy is mine, unchanged, in order and under its original parent.
 13. With `--private`, a tree that has errors gets no copy, and `--out` never replaces a file.
+14. Dropping a tag never changes who is hidden, and never brings back a line that `--private` alone leaves out.
+15. A private copy has no line of mine with a dropped tag, and nothing that was under one, unless rule 11 needs it.
 
 ## Other rules
 The owner has settled these:
@@ -31,6 +34,8 @@ The owner has settled these:
 - The VERS under GEDC is one line, so a CONT under it is an error on the VERS line. The VERS under the header's SOUR is free text.
 - A misspelled id, as in `0 @i1@ INDI`, makes a file with no header a tree, so long as it has something between two @ signs. `0 @ $5 each` and `0 @I1 INDI` don't.
 - A declaration that has a CONT or an id is an error, and is ignored if its tag has a sound declaration. Otherwise it still counts, so that its links are checked, and two such declarations of one tag can make it ambiguous.
+- A marked line that a private copy can't do without stays, with nothing else under it, if it's a person's or a family's own link, or the header's HEAD, GEDC, VERS, SCHMA or TAG. Any other goes, and takes with it a parent that can't be without it, as an OBJE record can't be without a FILE.
+- Inside an unfamiliar extension a RESN isn't checked, so there `privacy` in lower case is a mark, and so is any RESN that has a CONT.
 
 The rest:
 - If two records share an id, that's an error, and pointers lead to the first.
@@ -52,6 +57,8 @@ With `--private`:
 - A BIRT date names each year that's written in it, in a standard calendar, with nothing added for ABT, CAL or EST. So `BEF 1950` and `BET 1900 AND 1950` name 1950. One such BIRT among several is enough.
 - A DATE with no value still makes a DEAT, BURI or CREM count.
 - Only a record at level 0 is a person or a family, and only the lines directly under it are its events, attributes and own links. A family that an adoption alone names doesn't have that child.
-- A tag that's declared as RESN, CONFIDENTIAL or PRIVACY counts as that even if it's ambiguous. No other ambiguous tag counts as anything.
+- A tag that's declared as RESN, CONFIDENTIAL or PRIVACY counts as that even if it's ambiguous, and so does one that's declared as a dropped tag. No other ambiguous tag counts as anything. Where its place settles what a tag is, it counts only as that.
 - A record whose own level 0 line points to a hidden person or a removed record goes too.
 - The numbers in `people hidden: 1500 of 2000` have no commas.
+- `--drop` takes the tags of GEDCOM 7.0, so CONC and other tags of older versions exit 2, even if an unfamiliar extension holds them.
+- `--drop` looks only at a line's tag. A value that names the tag stays, as `NO MARR` and the tag's own declaration do.
