@@ -101,6 +101,12 @@ pub fn Schema.declares_as(self, tag: Str, term: Str) -> Bool {
   @declares(tag) and @tags_and_uris.has((tag, "{standard_terms}{term}"))
 }
 
+// Says whether any of the tag's declarations is a structure that has this standard tag.
+pub fn Schema.may_stand_for(self, tag: Str, standard_tag: Str) -> Bool {
+  meanings = @by_tag.get(tag) else return false
+  meanings.any(meaning => meaning is :structure(kind) and kind.standard_tag() == standard_tag)
+}
+
 fn Schema.meanings(self, tag: Str, use: Use) -> List<Meaning> {
   meanings = @by_tag.get(tag) else return []
   meanings.filter(meaning => can_be(meaning, use))

@@ -1,0 +1,27 @@
+// Finds the lines that have a tag which the tree's owner wants left out of a private copy.
+import ./kinds
+import ./lines
+import ./outline { Id }
+import ./selections { Selection }
+import ./structures { Tree }
+
+// A slip such as NOTES would match no line, and so would share what was meant to go.
+pub type Tag = Text
+  where kinds.standard_tags.has(it.bytes) or lines.is_extension_tag(it),
+    "takes one standard or extension tag, such as NOTE or _UID"
+
+pub fn find_dropped(tree: Tree, tags: [Tag]) -> Selection {
+  Selection.of(tree.outline, id => tags.any(tag => has_tag(tree, id, tag)))
+}
+
+fn has_tag(tree: Tree, id: Id, tag: Str) -> Bool {
+  node = tree.node(id)
+
+  // A value is never cut short, so a CONT takes the line that it continues with it.
+  if node.line.tag == tag or (node.is_continued and tag == "CONT") { return true }
+  if not node.line.tag.starts_with("_") { return false }
+  if tree.kind(id) is some(kind) { return kind.standard_tag() == tag }
+
+  // An ambiguous tag has no kind, but may be what's meant to go.
+  tree.schema.may_stand_for(node.line.tag, tag)
+}
