@@ -1,5 +1,6 @@
 // Checks a file and makes its copy. Nothing from here down uses a port.
 import ./dates { Year }
+import ./drops { Tag }
 import ./extensions
 import ./frame
 import ./lines { Entry }
@@ -41,13 +42,14 @@ spec fn is_report_on(input: [u8], report: Report) -> Bool {
 }
 
 // The copy is printed from just those lines of the input that `privacy.hide` returned for this
-// year.
-spec fn is_private_copy(input: [u8], year: Year, private_copy: [u8]) -> Bool {
-  any privacy.hide(entries, tree, _, given_year) returned (kept, _) {
+// year and these tags.
+spec fn is_private_copy(input: [u8], year: Year, dropped_tags: [Tag], private_copy: [u8]) -> Bool {
+  any privacy.hide(entries, tree, _, given_year, given_tags) returned (kept, _) {
     lines.are_entries_of(entries, syntax.lines_of(input))
       and tree.outline.nests(entries)
       and tree.is_classified()
       and given_year == year
+      and given_tags == dropped_tags
       and private_copy
         == "\u{FEFF}".bytes + kept.flat_map(entry => entry.content.written() + ['\n'])
   }
@@ -63,8 +65,8 @@ spec fn is_other_format(input: [u8]) -> Bool {
     }
 }
 
-// Given a year, this makes a private copy in place of the whole one.
-pub fn process(input: [u8], private: Year? = none) -> Outcome {
+// Given a year, this makes a private copy in place of the whole one, without the dropped tags.
+pub fn process(input: [u8], private: Year? = none, dropped_tags: [Tag] = []) -> Outcome {
   claim if private is none { result.hiding is none }
   claim if private is none and result.clean_copy is some(clean_copy) {
     clean_copy == syntax.clean_copy(input)
@@ -75,7 +77,7 @@ pub fn process(input: [u8], private: Year? = none) -> Outcome {
   }
 
   claim if private is some(year) and result.clean_copy is some(private_copy) {
-    is_private_copy(input, year, private_copy)
+    is_private_copy(input, year, dropped_tags, private_copy)
   }
 
   // An error could hide the wrong lines.
@@ -92,14 +94,14 @@ pub fn process(input: [u8], private: Year? = none) -> Outcome {
     is_other_format(input) and result.report.has_errors()
   }
 
-  check_and_copy(input, private) catch other {
+  check_and_copy(input, private, dropped_tags) catch other {
     var report = Report.new()
     report.error(other.line, other.reason)
     Outcome { report, clean_copy: none }
   }
 }
 
-fn check_and_copy(input: [u8], private: Year?) -> Outcome {
+fn check_and_copy(input: [u8], private: Year?, dropped_tags: [Tag]) -> Outcome {
   claim if succeeds { (result.hiding is none) == (private is none) }
   claim if succeeds and private is none {
     result.clean_copy is some(clean_copy) and clean_copy == syntax.clean_copy(input)
@@ -110,7 +112,7 @@ fn check_and_copy(input: [u8], private: Year?) -> Outcome {
   }
 
   claim if succeeds and private is some(year) and result.clean_copy is some(private_copy) {
-    is_private_copy(input, year, private_copy)
+    is_private_copy(input, year, dropped_tags, private_copy)
   }
 
   claim if succeeds { is_report_on(input, result.report) }
@@ -134,7 +136,7 @@ fn check_and_copy(input: [u8], private: Year?) -> Outcome {
     return Outcome { report, clean_copy: none, hiding: :stopped_by_errors }
   }
 
-  (kept, headcount) = privacy.hide(entries, tree, index, year)
+  (kept, headcount) = privacy.hide(entries, tree, index, year, dropped_tags)
   Outcome { report, clean_copy: lines.print(kept), hiding: :done(headcount) }
 }
 

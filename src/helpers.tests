@@ -1,3 +1,4 @@
+import ./drops { Tag }
 import ./gedcom
 import ./lines
 import ./outline
@@ -33,10 +34,10 @@ pub fn classified(file: [u8]) -> Tree {
 }
 
 // Returns the records of the private copy for 1920, which has to have no errors of its own.
-fn private_records(records: Str) -> Text {
+fn private_records(records: Str, dropped_tags: [Tag]) -> Text {
   file = tree(records)
   expect errors(file) == []
-  private = gedcom.process(file, 1920).clean_copy else panic("no copy")
+  private = gedcom.process(file, 1920, dropped_tags).clean_copy else panic("no copy")
   expect errors(private) == []
 
   (before, some(after)) = tree("|").cut('|') else panic("no gap")
@@ -47,8 +48,8 @@ fn private_records(records: Str) -> Text {
 
 // Checks that the private copy loses just the lines that begin with "-", and gains those that begin
 // with "+".
-pub fn expect_changes(changes: Str) {
-  expect private_records(without(changes, "+")) == without(changes, "-")
+pub fn expect_changes(changes: Str, dropping: [Tag] = []) {
+  expect private_records(without(changes, "+"), dropping) == without(changes, "-")
 }
 
 pub fn without(changes: Str, sign: Str) -> Text {

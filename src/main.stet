@@ -103,21 +103,21 @@ spec fn is_input(options: Options, input: [u8]) -> Bool {
 fn run(options: Options) -> u8 {
   // One input is checked, and the exit code says whether that has errors.
   claim gedcom.process.calls.size <= 1
-  claim before gedcom.process(checked, year) {
+  claim before gedcom.process(checked, year, _) {
     is_input(options, checked) and year == options.private
   }
 
   claim (result == 2) == (io.reader_or_stdin failed _ or io.Reader.read_all failed _)
   claim result <= 3 and (result == 3) == write_copy failed _
   claim if result <= 1 {
-    any gedcom.process(_, _) returned checked {
+    any gedcom.process(_, _, _) returned checked {
       (result == 0) == every finding in checked.report.findings { finding.severity is :warning }
     }
   }
 
   // Its report is printed, unless it couldn't be read.
   claim if result != 2 {
-    any gedcom.process(_, _) returned checked {
+    any gedcom.process(_, _, _) returned checked {
       any print_report(_, printed, hiding) returned _ {
         printed == checked.report and hiding == checked.hiding
       }
@@ -130,17 +130,17 @@ fn run(options: Options) -> u8 {
     not options.check
       and is_private == (options.private is not none)
       and out == options.out?.path()
-      and any gedcom.process(_, _) returned checked { checked.clean_copy == written }
+      and any gedcom.process(_, _, _) returned checked { checked.clean_copy == written }
   }
 
   claim if result <= 1 and not options.check {
     write_copy returned _
-      or any gedcom.process(_, _) returned checked { checked.clean_copy is none }
+      or any gedcom.process(_, _, _) returned checked { checked.clean_copy is none }
   }
 
   // Nothing is written unless the input is a tree.
   claim before write_copy(_, _, _) {
-    any gedcom.process(checked, _) returned _ { syntax.is_tree(checked) }
+    any gedcom.process(checked, _, _) returned _ { syntax.is_tree(checked) }
   }
 
   input = io.reader_or_stdin(options.file?.path()).read_all() catch e {

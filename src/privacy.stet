@@ -1,5 +1,6 @@
 // Makes the lines of a private copy, from a tree that has no errors.
 import ./dates { Year }
+import ./drops { Tag }
 import ./lines { Entry, Line }
 import ./marks
 import ./outline { Id, Outline }
@@ -13,22 +14,31 @@ part privacy_lines
 
 pub data Headcount { hidden: Int, total: Int }
 
-pub fn hide(entries: [Entry], tree: Tree, index: Records, year: Year) -> (List<Entry>, Headcount) {
+pub fn hide(
+  entries: [Entry],
+  tree: Tree,
+  index: Records,
+  year: Year,
+  dropped_tags: [Tag],
+) -> (List<Entry>, Headcount) {
   proved require index.is_index_of(tree), is_in_order(tree.outline)
   claim any marks.find_marked(_) returned all_marked {
     any people.find_hidden(_, _, given, given_year) returned all_hidden {
       given == all_marked
         and given_year == year
-        and any removal.find_kept(_, _, _, _) returned all_kept {
-          removal.is_sound(tree, index, all_marked, all_hidden, all_kept)
-            and result.0 == private_lines(entries, tree.outline, all_kept, all_hidden.people)
+        and any drops.find_dropped(_, given_tags) returned all_dropped {
+          given_tags == dropped_tags and any removal.find_kept(_, _, _, _, _) returned all_kept {
+            removal.is_sound(tree, index, all_marked, all_dropped, all_hidden, all_kept)
+              and result.0 == private_lines(entries, tree.outline, all_kept, all_hidden.people)
+          }
         }
     }
   }
 
   marked = marks.find_marked(tree)
   hidden = people.find_hidden(tree, index, marked, year)
-  kept = removal.find_kept(tree, index, marked, hidden)
+  dropped = drops.find_dropped(tree, dropped_tags)
+  kept = removal.find_kept(tree, index, marked, dropped, hidden)
   everyone = Selection.of(tree.outline, id => people.is_person(tree, id))
   headcount = Headcount { hidden: hidden.people.count(), total: everyone.count() }
   (select_lines(entries, tree.outline, kept, hidden.people), headcount)

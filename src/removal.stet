@@ -9,12 +9,19 @@ import ./structures { Tree }
 
 part removal_rules
 
-pub fn find_kept(tree: Tree, index: Records, marked: Selection, hidden: Hidden) -> Selection {
+pub fn find_kept(
+  tree: Tree,
+  index: Records,
+  marked: Selection,
+  dropped: Selection,
+  hidden: Hidden,
+) -> Selection {
   proved require index.is_index_of(tree)
-  claim is_sound(tree, index, marked, hidden, result)
+  claim is_sound(tree, index, marked, dropped, hidden, result)
 
   fixed = find_fixed(tree)
-  concealed = find_concealed(tree, index, marked, hidden)
+  unwanted = Selection.of(tree.outline, id => marked.has(id) or dropped.has(id))
+  concealed = find_concealed(tree, index, unwanted, hidden)
   removed = Selection.of(tree.outline, id => concealed.has(id) and not fixed.has(id))
   without_leftovers(tree, index, fixed, removed)
 }
@@ -128,11 +135,11 @@ fn is_in_header(tree: Tree, id: Id, kind: Kind) -> Bool {
   tree.kind(id) == kind and tree.node(id).parent is some(parent) and is_header(tree, parent)
 }
 
-// Returns what's hidden or marked, and all that's under it or points to it, however indirectly.
+// Returns what's hidden or unwanted, and all that's under it or points to it, however indirectly.
 // Only a family may still be pointed to.
-fn find_concealed(tree: Tree, index: Records, marked: Selection, hidden: Hidden) -> Selection {
+fn find_concealed(tree: Tree, index: Records, unwanted: Selection, hidden: Hidden) -> Selection {
   claim every id: Id, _ in tree.outline.nodes {
-    if hidden.people.has(id) or hidden.families.has(id) or marked.has(id) { result.has(id) }
+    if hidden.people.has(id) or hidden.families.has(id) or unwanted.has(id) { result.has(id) }
   }
 
   claim every id: Id, node in tree.outline.nodes {
@@ -167,18 +174,18 @@ fn find_concealed(tree: Tree, index: Records, marked: Selection, hidden: Hidden)
     }
   }
 
-  find_secret(tree, marked, hidden).spread(steps)
+  find_secret(tree, unwanted, hidden).spread(steps)
 }
 
-fn find_secret(tree: Tree, marked: Selection, hidden: Hidden) -> Selection {
+fn find_secret(tree: Tree, unwanted: Selection, hidden: Hidden) -> Selection {
   claim result.flags.size == tree.outline.nodes.size
   claim every id: Id, _ in tree.outline.nodes {
-    if hidden.people.has(id) or hidden.families.has(id) or marked.has(id) { result.has(id) }
+    if hidden.people.has(id) or hidden.families.has(id) or unwanted.has(id) { result.has(id) }
   }
 
   var secret = Selection.empty(tree.outline)
   for id: Id, _ in tree.outline.nodes {
-    if hidden.people.has(id) or hidden.families.has(id) or is_withheld(tree, marked, id) {
+    if hidden.people.has(id) or hidden.families.has(id) or is_withheld(tree, unwanted, id) {
       secret.add(id)
     }
   }
@@ -186,16 +193,17 @@ fn find_secret(tree: Tree, marked: Selection, hidden: Hidden) -> Selection {
   secret
 }
 
-// It's marked, or it would be an error without a child that's withheld. This recurses only into
+// It's unwanted, or it would be an error without a child that's withheld. This recurses only into
 // required children, which the grammar nests just a few levels deep.
-fn is_withheld(tree: Tree, marked: Selection, id: Id) -> Bool {
-  claim if marked.has(id) { result }
+fn is_withheld(tree: Tree, unwanted: Selection, id: Id) -> Bool {
+  claim if unwanted.has(id) { result }
 
-  if marked.has(id) { return true }
+  if unwanted.has(id) { return true }
   kind = tree.kind(id) else return false
   needs = structures.unmet_needs(kind, needed => {
     tree.node(id).children.any(child => {
-      tree.kind(child) == needed and (is_fixed(tree, child) or not is_withheld(tree, marked, child))
+      tree.kind(child) == needed
+        and (is_fixed(tree, child) or not is_withheld(tree, unwanted, child))
     })
   })
 

@@ -210,3 +210,117 @@ test "a removed line doesn't keep a record, though its own record stays" {
     -0 @N2@ SNOTE Sam at six
     """)
 }
+
+test "a dropped line goes with all that's under it, and so does a record that only it led to" {
+  expect_changes(
+    """
+      0 @I1@ INDI
+      1 DEAT Y
+      -2 NOTE Mary was with him,
+      -3 CONT at her home.
+      -3 SOUR @S1@
+      -3 SOUR @S2@
+      1 SOUR @S2@
+      1 _SEE @F1@
+      -1 _SEE @X1@
+      0 @F1@ FAM
+      -1 NOTE Ask Mary
+      -0 @X1@ _KIT
+      -0 @S1@ SOUR
+      -1 REPO @R1@
+      0 @S2@ SOUR
+      -0 @R1@ REPO
+      -1 NAME Mary's attic
+      """,
+    dropping: ["NOTE", "_KIT"],
+  )
+}
+
+test "a dropped line takes with it a parent that can't be without it" {
+  expect_changes(
+    """
+      -1 SUBM @U1@
+      0 @I1@ INDI
+      -1 NAME Ann /Ng/
+      1 DEAT Y
+      -2 TYPE Drowning
+      -1 EVEN Trial
+      -2 TYPE Fraud
+      -1 OBJE @O1@
+      0 @I2@ INDI
+      +1 NAME Private
+      -1 NAME Sam /Ng/
+      -0 @O1@ OBJE
+      -1 FILE only.jpg
+      -2 FORM image/jpeg
+      -0 @U1@ SUBM
+      -1 NAME Joan
+      """,
+    dropping: ["TYPE", "NAME", "FORM"],
+  )
+}
+
+test "dropping CONT leaves out a continued value, and never half of one" {
+  expect_changes(
+    """
+      0 @I1@ INDI
+      1 DEAT Y
+      -1 NOTE He was a bigamist,
+      -2 CONT his enemies said.
+      -2 LANG en
+      1 NOTE A weaver
+      """,
+    dropping: ["CONT"],
+  )
+}
+
+test "a dropped link keeps its person's place, with nothing under it" {
+  expect_changes(
+    """
+      0 @I1@ INDI
+      1 DEAT Y
+      1 ADOP Y
+      -2 FAMC @F1@
+      -1 SLGC
+      -2 FAMC @F1@
+      1 FAMC @F1@
+      -2 PEDI ADOPTED
+      0 @I2@ INDI
+      1 DEAT Y
+      1 FAMS @F1@
+      2 NOTE This stays
+      0 @F1@ FAM
+      1 HUSB @I2@
+      -2 PHRASE Partner
+      1 CHIL @I1@
+      1 MARR Y
+      -2 HUSB
+      -3 AGE 25y
+      """,
+    dropping: ["FAMC", "HUSB"],
+  )
+}
+
+test "a dropped person or family keeps just its own links, and isn't hidden" {
+  expect_changes(
+    """
+      0 @I1@ INDI
+      -1 NAME Ann /Ng/
+      -1 DEAT Y
+      1 FAMS @F1@
+      0 @I2@ INDI
+      +1 NAME Private
+      1 FAMC @F1@
+      0 @F1@ FAM
+      1 WIFE @I1@
+      1 CHIL @I2@
+      -1 MARR Y
+      """,
+    dropping: ["INDI", "FAM"],
+  )
+}
+
+test "the file keeps its frame, whatever is dropped" {
+  expect_changes("1 SOUR Trees\n-2 VERS 0.4", dropping: ["GEDC", "VERS", "TRLR"])
+  expect_changes("-1 SOUR Trees\n0 @S1@ SOUR\n1 TITL Census", dropping: ["HEAD"])
+}

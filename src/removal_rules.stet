@@ -5,12 +5,14 @@ pub spec fn is_sound(
   tree: Tree,
   index: Records,
   marked: Selection,
+  dropped: Selection,
   hidden: Hidden,
   kept: Selection,
 ) -> Bool {
   keeps_parents(tree, kept)
     and keeps_what_must_stay(tree, kept)
-    and keeps_no_marks(tree, marked, kept)
+    and keeps_none_of(tree, marked, kept)
+    and keeps_none_of(tree, dropped, kept)
     and keeps_only_links(tree, hidden, kept)
     and keeps_pointers_sound(tree, index, hidden, kept)
 }
@@ -66,10 +68,11 @@ spec fn must_stay(tree: Tree, id: Id) -> Bool {
     or is_head_grandchild(tree, id, :schma, :tag)
 }
 
-// Nothing that's marked, or is directly under something marked, stays unless it must.
-spec fn keeps_no_marks(tree: Tree, marked: Selection, kept: Selection) -> Bool {
+// Nothing that's unwanted, or is directly under something unwanted, stays unless it must.
+spec fn keeps_none_of(tree: Tree, unwanted: Selection, kept: Selection) -> Bool {
   every id: Id, node in tree.outline.nodes {
-    if kept.has(id) and (marked.has(id) or (node.parent is some(parent) and marked.has(parent))) {
+    if kept.has(id)
+        and (unwanted.has(id) or (node.parent is some(parent) and unwanted.has(parent))) {
       must_stay(tree, id)
     }
   }
