@@ -8,7 +8,7 @@ import ./structures { Tree }
 // A slip such as NOTES would match no line, and so would share what was meant to go.
 pub type Tag = Text
   where kinds.standard_tags.has(it.bytes) or lines.is_extension_tag(it),
-    "takes one standard or extension tag, such as NOTE or _UID"
+    "expected one standard or extension tag, such as NOTE or _UID"
 
 pub fn find_dropped(tree: Tree, tags: [Tag]) -> Selection {
   Selection.of(tree.outline, id => tags.any(tag => has_tag(tree, id, tag)))

@@ -1,10 +1,11 @@
-// gedcheck [FILE] [--out FILE | --check] [--private YEAR]
+// gedcheck [FILE] [--out FILE | --check] [--private YEAR [--drop TAG]...]
 //
 // Reports a GEDCOM 7.0 file's problems on standard error, and prints a clean copy of it.
 import cli
 import io
 import printf
 import ./dates { Year }
+import ./drops { Tag }
 import ./gedcom { Hiding }
 import ./report { Report }
 import ./syntax
@@ -15,10 +16,18 @@ data Options {
   out: cli.File?,         // save the copy here, and don't print it
   check: Bool,            // only report, and make no copy
   private: Year?,         // hide what's marked, and whoever isn't dead or dated before YEAR
-} where not (check and out is not none), "--check makes no copy, so it can't go with --out"
+  drop: List<Tag>,        // with --private, also leave out each line with TAG, and all under it
+}
+  where not (check and out is not none), "--check makes no copy, so it can't go with --out",
+    drop.is_empty() or private is not none,
+    "--drop only changes a private copy, so it needs --private"
 
 Options is cli.Cli {
-  file as "FILE", out as "-o --out FILE", check as "-c --check", private as "--private YEAR"
+  file as "FILE",
+  out as "-o --out FILE",
+  check as "-c --check",
+  private as "--private YEAR",
+  drop as "--drop TAG"
 }
 
 spec fn was_printed(message: Str) -> Bool {
@@ -103,8 +112,8 @@ spec fn is_input(options: Options, input: [u8]) -> Bool {
 fn run(options: Options) -> u8 {
   // One input is checked, and the exit code says whether that has errors.
   claim gedcom.process.calls.size <= 1
-  claim before gedcom.process(checked, year, _) {
-    is_input(options, checked) and year == options.private
+  claim before gedcom.process(checked, year, dropped_tags) {
+    is_input(options, checked) and year == options.private and dropped_tags == options.drop
   }
 
   claim (result == 2) == (io.reader_or_stdin failed _ or io.Reader.read_all failed _)
@@ -147,7 +156,7 @@ fn run(options: Options) -> u8 {
     return io.report(2, "gedcheck: {e}")
   }
 
-  outcome = gedcom.process(input, options.private)
+  outcome = gedcom.process(input, options.private, options.drop)
   print_report(options.file?.text() else "-", outcome.report, outcome.hiding)
   if not options.check and outcome.clean_copy is some(clean_copy) {
     write_copy(options.out?.path(), clean_copy, options.private is not none) catch e {

@@ -271,3 +271,70 @@ test "of two private copies that are saved at once, neither replaces the other" 
     check_concurrent("--private 1920 good.ged -o new.ged", "--private 1920 dead.ged -o new.ged")
   })
 }
+
+fn noted() -> Text {
+  tree("0 @I1@ INDI\n1 DEAT Y\n1 NOTE A weaver\n1 SSN 7\n1 _UID 77")
+}
+
+test "every --drop counts, and one that the tree doesn't have changes nothing" with scenarios {
+  with_tool(() => {
+    plain = run_command("--private 1920", input: noted())
+    expect plain.stderr.contains("warning: _UID")
+    expect run_command("--private 1920 --drop ADDR --drop _DNA", input: noted()) == plain
+    expect run_command(
+      "--drop _UID --private 1920 --drop NOTE --drop=SSN --drop NOTE",
+      input: noted(),
+    ) == CommandResult { ..plain, stdout: "\u{FEFF}{tree("0 @I1@ INDI\n1 DEAT Y")}" }
+  })
+}
+
+test "a slip in --drop makes the exit code 2, and shares nothing" with scenarios {
+  with_tool(() => {
+    for slip in ["note", "NOTES", "NOTE,ADDR", "_uid", "_", "''", "'NOTE ADDR'", "--check", ""] {
+      for options in ["--drop ADDR --drop {slip}", "-o new.ged --drop {slip} --drop ADDR"] {
+        result = run_command("--private 1920 {options}", input: noted())
+        expect result.exit_code == 2 and result.stdout == "" and read_file("new.ged") is none
+        expect result.stderr.lines()[0].contains("--drop")
+      }
+    }
+  })
+}
+
+test "--drop without --private makes the exit code 2" with scenarios {
+  with_tool(() => {
+    for options in ["", "--check", "-o new.ged"] {
+      result = run_command("--drop NOTE {options}", input: noted())
+      expect result.exit_code == 2 and result.stdout == "" and read_file("new.ged") is none
+      expect result.stderr.lines()[0].contains("--drop")
+    }
+  })
+}
+
+test "an error under a dropped line still stops a private copy" with scenarios {
+  with_tool(() => {
+    write_file("tree.ged", tree("0 @I1@ INDI\n1 DEAT Y\n1 NOTE A weaver\n2 SOUR @S9@"))
+    result = run_command("--private 1920 --drop NOTE tree.ged")
+    expect result == run_command("--private 1920 tree.ged")
+    expect result.exit_code == 1 and result.stdout == ""
+    expect result.stderr.ends_with("\ntree.ged: no private copy until the errors are mended\n")
+  })
+}
+
+test "with --drop, --check only reports, and --out saves only a new file" with scenarios {
+  with_tool(() => {
+    write_file("tree.ged", noted())
+    command = "--private 1920 --drop NOTE tree.ged"
+    printed = run_command(command)
+    for options in ["--check", "-o new.ged"] {
+      expect run_command("{command} {options}") == CommandResult { stderr: printed.stderr }
+    }
+
+    expect read_file("new.ged") == printed.stdout
+    expect run_command("{command} -o tree.ged").exit_code == 3
+    expect read_file("tree.ged") == noted()
+  })
+}
+
+test "the help shows --drop" with scenarios {
+  with_tool(() => { expect run_command("--help").stdout.contains("--drop TAG") })
+}
