@@ -2,9 +2,9 @@
 import ./gedcom
 import ./helpers { expect_changes, tree, without }
 
-fn expect_example(hidden: Int, total: Int, changes: Str) {
-  expect_changes(changes)
-  expect gedcom.process(tree(without(changes, "+")), 1920).hiding
+fn expect_example(hidden: Int, total: Int, changes: Str, dropping: [Tag] = []) {
+  expect_changes(changes, dropping)
+  expect gedcom.process(tree(without(changes, "+")), 1920, dropping).hiding
     == :done(Headcount { hidden, total })
 }
 
@@ -207,4 +207,118 @@ test "only the records that the hidden alone cite go" {
     -1 FILE sam.jpg
     -2 FORM image/jpeg
     """)
+}
+
+test "dropped notes and addresses go, with the source that only a note cites" {
+  expect_example(
+    1,
+    2,
+    """
+      1 SUBM @U1@
+      -1 NOTE Kept by Joan Hale
+      0 @U1@ SUBM
+      1 NAME Joan Hale
+      -1 ADDR 4 High Street
+      -2 CONT Leeds
+      -2 CITY Leeds
+      0 @I1@ INDI
+      1 NAME John /Hale/
+      1 DEAT
+      2 DATE ABT 1999
+      -2 NOTE Mary was with him,
+      -3 CONT at her home.
+      -3 SOUR @S1@
+      -3 SOUR @S2@
+      2 SOUR @S2@
+      1 FAMS @F1@
+      -2 NOTE He raised Mary alone
+      0 @I2@ INDI
+      +1 NAME Private
+      -1 NAME Mary /Hale/
+      -1 BIRT
+      -2 DATE 1960
+      1 FAMC @F1@
+      0 @F1@ FAM
+      1 HUSB @I1@
+      1 CHIL @I2@
+      -0 @S1@ SOUR
+      -1 TITL Letter from Mary
+      0 @S2@ SOUR
+      1 TITL Death register
+      """,
+    dropping: ["NOTE", "ADDR"],
+  )
+}
+
+test "a dropped tag goes under its declared name, and inside an extension" {
+  expect_example(
+    0,
+    1,
+    """
+      1 SCHMA
+      2 TAG _MEMO https://gedcom.io/terms/v7/NOTE
+      2 TAG _FARM https://example.org/farm
+      0 @I1@ INDI
+      1 NAME Ann /Ng/
+      -2 _MEMO Named after her aunt
+      -1 _UID 77
+      -2 _SITE lab
+      1 UID 78
+      1 BIRT
+      2 DATE BET 1850 AND 1855
+      1 _FARM Hill Top
+      -2 NOTE Mary lives there now
+      2 _ACRES 40
+      1 OCCU NOTE
+      """,
+    dropping: ["NOTE", "_UID"],
+  )
+}
+
+test "dropping SNOTE removes shared notes and their pointers, but no NOTE" {
+  expect_example(
+    0,
+    1,
+    """
+      0 @I1@ INDI
+      1 NAME Eve /Roe/
+      1 DEAT Y
+      -1 SNOTE @N1@
+      1 NOTE A weaver
+      -0 @N1@ SNOTE Her grandson Sam has the loom
+      -1 SOUR @S1@
+      -0 @N2@ SNOTE Ask Sam
+      -0 @S1@ SOUR
+      -1 TITL Talk with Sam
+      0 @S2@ SOUR
+      1 TITL Census
+      """,
+    dropping: ["SNOTE", "SSN", "SNOTE"],
+  )
+}
+
+test "a dropped birth or death still decides who is hidden" {
+  expect_example(
+    1,
+    3,
+    """
+      0 @I1@ INDI
+      1 NAME John /Hale/
+      -1 BIRT
+      -2 DATE 1930
+      -1 DEAT Y
+      0 @I2@ INDI
+      1 NAME Eve /Roe/
+      -1 BIRT
+      -2 DATE 1850
+      0 @I3@ INDI
+      +1 NAME Private
+      -1 NAME Mary /Hale/
+      -1 BIRT
+      -2 DATE 1960
+      -1 CENS
+      -2 DATE 1861
+      """,
+    dropping: ["DEAT", "BIRT"],
+  )
 }
