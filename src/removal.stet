@@ -1,5 +1,6 @@
 // Decides which structures a private copy keeps.
 import ./kinds { Kind }
+import ./lines
 import ./links
 import ./outline { Id }
 import ./people { Hidden }
@@ -19,7 +20,7 @@ pub fn find_kept(
   proved require index.is_index_of(tree)
   claim is_sound(tree, index, marked, dropped, hidden, result)
 
-  fixed = find_fixed(tree)
+  fixed = find_fixed(tree, find_spare(tree, dropped))
   unwanted = Selection.of(tree.outline, id => marked.has(id) or dropped.has(id))
   concealed = find_concealed(tree, index, unwanted, hidden)
   removed = Selection.of(tree.outline, id => concealed.has(id) and not fixed.has(id))
@@ -94,13 +95,15 @@ fn steps_onward(tree: Tree, index: Records) -> List<Step> {
 }
 
 // These stay whatever happens to what's under them, or the copy would have errors or lose a family.
-fn find_fixed(tree: Tree) -> Selection {
+fn find_fixed(tree: Tree, spare: Selection) -> Selection {
   claim result.flags.size == tree.outline.nodes.size
-  claim every id: Id { result.has(id) == must_stay(tree, id) }
+  claim every id: Id {
+    result.has(id) == (must_stay(tree, id) and not spare.has(id))
+  }
 
   var fixed = Selection.empty(tree.outline)
   for id: Id, _ in tree.outline.nodes {
-    if is_fixed(tree, id) { fixed.add(id) }
+    if is_fixed(tree, id) and not spare.has(id) { fixed.add(id) }
   }
 
   fixed
@@ -133,6 +136,42 @@ fn is_header(tree: Tree, id: Id) -> Bool {
 
 fn is_in_header(tree: Tree, id: Id, kind: Kind) -> Bool {
   tree.kind(id) == kind and tree.node(id).parent is some(parent) and is_header(tree, parent)
+}
+
+// Returns the header's SCHMA and TAG lines that are dropped, unless the tree can't do without them.
+fn find_spare(tree: Tree, dropped: Selection) -> Selection {
+  spare = Selection.of(tree.outline, id => {
+    tree.kind(id) is some(:schma | :tag) and is_frame(tree, id) and is_within(tree, dropped, id)
+  })
+
+  if spare.count() == 0 { return spare }
+  for id: Id, _ in tree.outline.nodes {
+    if needs_declaration(tree, id) { return Selection.empty(tree.outline) }
+  }
+
+  spare
+}
+
+// This recurses only from a line of the frame, which is at most at level 2.
+fn is_within(tree: Tree, selection: Selection, id: Id) -> Bool {
+  selection.has(id) or (tree.node(id).parent is some(parent) and is_within(tree, selection, parent))
+}
+
+// If its extension tag were unfamiliar, this line could cause an error or take someone's place
+// away.
+fn needs_declaration(tree: Tree, id: Id) -> Bool {
+  node = tree.node(id)
+  kind = tree.kind(id) else return false
+  if kind.payload is :date | :exact_date | :date_period {
+    date = node.line.payload.utf8_lossy()
+    if tree.schema.standard_date(date) != date { return true }
+  }
+
+  lines.is_extension_tag(node.line.tag) and match tree.site(node) {
+    :top => kind.is_record()
+    :under(some(parent)) => is_fixed(tree, id) or structures.meets_need(parent, kind)
+    :under(none) => false
+  }
 }
 
 // Returns what's hidden or unwanted, and all that's under it or points to it, however indirectly.

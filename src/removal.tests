@@ -1,4 +1,5 @@
 import ./helpers { declaring, expect_changes }
+import ./drops
 
 test "a hidden person or family keeps just its own links, with nothing under them" {
   expect_changes(
@@ -323,4 +324,42 @@ test "a dropped person or family keeps just its own links, and isn't hidden" {
 test "the file keeps its frame, whatever is dropped" {
   expect_changes("1 SOUR Trees\n-2 VERS 0.4", dropping: ["GEDC", "VERS", "TRLR"])
   expect_changes("-1 SOUR Trees\n0 @S1@ SOUR\n1 TITL Census", dropping: ["HEAD"])
+}
+
+test "dropped declarations go, if the tree can do without them" {
+  (tag, sign) = each(("HEAD", "-"), ("SCHMA", "-"), ("TAG", ""))
+  expect_changes(
+    """
+      {sign}1 SCHMA
+      -2 TAG _FARM https://example.org/joan
+      -2 TAG _MEMO https://gedcom.io/terms/v7/NOTE
+      -2 TAG _PARTNER https://gedcom.io/terms/v7/FAMS
+      0 @I1@ INDI
+      1 DEAT Y
+      1 _FARM Hill Top
+      1 _MEMO A weaver
+      """,
+    dropping: [drops.Tag(tag)],
+  )
+}
+
+test "dropped declarations stay, if a record, a link, a required line or a date needs one" {
+  declarations = declaring([
+    ("_BOOK", "record-SOUR"),
+    ("_PARTNER", "FAMS"),
+    ("_SPOUSE", "FAM-WIFE"),
+    ("_KIND", "TYPE"),
+    ("_TONGUE", "LANG"),
+    ("_THAW", "month-MAR"),
+  ])
+  needy = each(
+    "1 SOUR @S1@\n0 @S1@ _BOOK",
+    "1 _PARTNER @F1@\n0 @F1@ FAM\n1 _SPOUSE @I1@",
+    "1 EVEN Trial\n2 _KIND Fraud",
+    "1 NOTE Hello\n2 TRAN Hallo\n3 _TONGUE nl",
+    "1 BIRT\n2 DATE _THAW 1900",
+  )
+  expect_changes("{declarations}\n0 @I1@ INDI\n1 DEAT Y\n{needy}", dropping: [
+    each("HEAD", "SCHMA", "TAG"),
+  ])
 }

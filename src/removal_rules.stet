@@ -10,7 +10,7 @@ pub spec fn is_sound(
   kept: Selection,
 ) -> Bool {
   keeps_parents(tree, kept)
-    and keeps_what_must_stay(tree, kept)
+    and keeps_what_must_stay(tree, dropped, kept)
     and keeps_none_of(tree, marked, kept)
     and keeps_none_of(tree, dropped, kept)
     and keeps_only_links(tree, hidden, kept)
@@ -30,11 +30,24 @@ spec fn is_person_or_family(tree: Tree, id: Id) -> Bool {
     and tree.kind_at(Int(id)) is some(:record_indi | :record_fam)
 }
 
-// Everyone keeps their place in every family, and the file keeps its frame.
-spec fn keeps_what_must_stay(tree: Tree, kept: Selection) -> Bool {
+// Everyone keeps their place in every family, and the file keeps its frame, apart from
+// declarations that are dropped.
+spec fn keeps_what_must_stay(tree: Tree, dropped: Selection, kept: Selection) -> Bool {
   every id: Id, _ in tree.outline.nodes {
-    if must_stay(tree, id) { kept.has(id) }
+    if must_stay(tree, id) { kept.has(id) or is_dropped_declaration(tree, dropped, id) }
   }
+}
+
+spec fn is_dropped_schema(tree: Tree, dropped: Selection, id: Id) -> Bool {
+  is_head_child(tree, id, :schma)
+    and (dropped.has(id) or (parent_of(tree, id) is some(head) and dropped.has(head)))
+}
+
+spec fn is_dropped_declaration(tree: Tree, dropped: Selection, id: Id) -> Bool {
+  is_dropped_schema(tree, dropped, id)
+    or (is_head_grandchild(tree, id, :schma, :tag)
+      and (dropped.has(id)
+        or (parent_of(tree, id) is some(above) and is_dropped_schema(tree, dropped, above))))
 }
 
 spec fn parent_of(tree: Tree, id: Id) -> Id? { tree.outline.nodes.get(Int(id))?.parent }

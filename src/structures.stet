@@ -152,6 +152,10 @@ pub fn unmet_needs(kind: Kind, has_child: fn(Kind) -> Bool) -> List<Text> {
   needs
 }
 
+pub fn meets_need(parent: Kind, child: Kind) -> Bool {
+  unmet_needs(parent, kind => kind == child) != unmet_needs(parent, _ => false)
+}
+
 fn Tree.has_child(self, node: Node, kind: Kind) -> Bool {
   node.children.any(id => @kind(id) == kind)
 }
