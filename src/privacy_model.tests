@@ -1,8 +1,11 @@
 // Compares private copies with a slow model, which follows the ticket's rules one by one and shares
 // no code with the program.
 import sim
+import ./dates { Year }
+import ./drops { Tag }
 import ./gedcom
-import ./helpers { declaring, errors, tree }
+import ./helpers { classified, declaring, errors, tree }
+import ./outline { Id }
 
 type Few = Int where 0 <= it <= 2
 
@@ -137,8 +140,13 @@ fn hidden_people(rows: [Row]) -> Set<Int> {
   })
 }
 
-// Rules 6 and 7.
-fn removed_rows(rows: [Row], people: Set<Int>) -> Set<Int> {
+// Rule 1 of --drop.
+fn is_dropped(row: Row, tags: [Tag]) -> Bool {
+  tags.any(tag => tag == row.tag or (tag == "RESN" and row.tag == "_RULE"))
+}
+
+// Rules 6 and 7, and rule 2 of --drop.
+fn removed_rows(rows: [Row], people: Set<Int>, tags: [Tag]) -> Set<Int> {
   families = closure(rows, (at, _) => {
     rows[at].tag == "FAM" and (is_marked(rows, at) or has_link(rows, at, "WIFE", people))
   })
@@ -151,8 +159,13 @@ fn removed_rows(rows: [Row], people: Set<Int>) -> Set<Int> {
       or points_into(rows, at, people)
       or points_into(rows, at, found)
       or is_marked(rows, at)
+      or is_dropped(row, tags)
+      or is_dropped(rows[row.record], tags)
       or (row.parent is some(parent)
-        and (found.has(parent) or is_marked(rows, parent) or points_into(rows, parent, people)))
+        and (found.has(parent)
+          or is_dropped(rows[parent], tags)
+          or is_marked(rows, parent)
+          or points_into(rows, parent, people)))
   })
 }
 
@@ -189,7 +202,7 @@ fn draw_detail() -> Detail {
 }
 
 // The rules only meet in a tree with many details, so these are drawn evenly, and not as a list.
-test "a private copy is the model's, and has no errors" (_run: u32) {
+fn draw_file() -> Text {
   details = List.filled_by(8 + Sim.below(16), _ => (draw_record(), draw_detail()))
   ties = List.filled_by(Sim.below(6), _ => Tie {
     person: Sim.below(3),
@@ -198,10 +211,13 @@ test "a private copy is the model's, and has no errors" (_run: u32) {
     is_marked: Sim.below(5) == 0,
   })
 
-  file = file_of(details, ties)
+  file_of(details, ties)
+}
+
+fn expect_model(file: Str, tags: [Tag]) {
   rows = rows_of(file)
   people = hidden_people(rows)
-  removed = removed_rows(rows, people)
+  removed = removed_rows(rows, people, tags)
   leftovers = leftover_records(rows, removed)
   var expected = "\u{FEFF}"
   for at, row in rows {
@@ -209,10 +225,26 @@ test "a private copy is the model's, and has no errors" (_run: u32) {
     if people.has(at) { expected.add("1 NAME Private\n") }
   }
 
-  outcome = gedcom.process(file, 1920)
+  outcome = gedcom.process(file, 1920, tags)
   expect outcome.clean_copy?.utf8_lossy() == expected
   expect outcome.hiding?.summary() == "people hidden: {people.size} of 3"
   expect errors(expected) == []
+}
+
+test "a private copy is the model's, and has no errors" (_run: u32) {
+  expect_model(draw_file(), [])
+}
+
+const droppable: List<Tag> = [
+  "BIRT", "CENS", "DATE", "DEAT", "RESN", "FAMC", "WIFE", "FAM", "SSN", "_RULE", "_SEE", "_ALSO",
+  "_ABOUT", "_THING",
+]
+
+test "a copy with dropped tags is the model's, and brings nothing back" (_run: u32) {
+  file = draw_file()
+  tags = List.filled_by(1 + Sim.below(3), _ => sim.one_of(droppable))
+  expect_model(file, tags)
+  expect is_part_of(private_paths(file, 1920, tags), private_paths(file, 1920, []))
 }
 
 const sample: [u8] = embed "../test/every_record.ged"
@@ -225,6 +257,21 @@ fn paths_in(file: Str) -> List<Text> {
   }
 
   paths
+}
+
+fn private_paths(file: Str, year: Year, tags: [Tag]) -> List<Text> {
+  private = gedcom.process(file, year, tags).clean_copy else panic("no copy")
+  expect errors(private) == []
+  paths_in(private.utf8_lossy().trim_prefix("\u{FEFF}"))
+}
+
+fn is_part_of(part: [Text], whole: [Text]) -> Bool {
+  var unmatched = part
+  for path in whole {
+    if unmatched.first() == path { unmatched = unmatched[1..] }
+  }
+
+  unmatched.is_empty()
 }
 
 test "whichever line of a full sample is marked, what must hold of a private copy does" {
@@ -255,6 +302,44 @@ test "whichever line of a full sample is marked, what must hold of a private cop
     }
 
     expect unmatched.is_empty()
+  }
+}
+
+// These are all the lines that a private copy can't do without, if it needs no declarations.
+fn is_needed(path: Str) -> Bool {
+  is_place_in_family(path)
+    or path is "0 HEAD" | "0 HEAD > 1 GEDC" | "0 HEAD > 1 GEDC > 2 VERS 7.0" | "0 TRLR"
+    or (not path.contains(" > ") and path.words().get(2) is some("INDI" | "FAM"))
+    or path.ends_with("INDI > 1 NAME Private")
+}
+
+fn has_tag(path: Str, tag: Str) -> Bool {
+  path.replace("AGE > 30y", "AGE").split_text(" > ").any(line => rows_of(line)[0].tag == tag)
+}
+
+test "whichever tag of a full sample is dropped, what must hold of a private copy does" {
+  file = sample.utf8_lossy().replace("1 RESN CONFIDENTIAL, LOCKED\n", "1 RESN LOCKED\n")
+  whole = private_paths(file, 1950, [])
+  for name in Set.of(rows_of(file).map(row => row.tag)) {
+    tag = Tag(name)
+    kept = private_paths(file, 1950, [tag])
+    expect is_part_of(kept, whole)
+    expect kept.filter(is_needed) == whole.filter(is_needed)
+    expect kept.filter(path => has_tag(path, tag) and not is_needed(path)) == []
+  }
+}
+
+test "whichever line of a full sample has a declared tag, dropping SCHMA causes no error" {
+  file = sample.utf8_lossy().replace("1 RESN CONFIDENTIAL, LOCKED\n", "")
+  found = classified(file)
+  for id: Id, node in found.outline.nodes {
+    kind = found.kind(id) else continue
+    if kind is :head | :gedc | :gedc_vers | :schma | :tag | :trlr { continue }
+    var lines = file.lines().map(line => "{line}\n")
+    lines[node.number - 1] = lines[node.number - 1].replace(" {node.line.tag}", " _X")
+    declared = lines.join("").replace("1 SCHMA", declaring([("_X", kind.term)]))
+    expect private_paths(declared, 1950, ["SCHMA"]).filter(path => not path.contains("SCHMA"))
+      == private_paths(declared, 1950, []).filter(path => not path.contains("SCHMA"))
   }
 }
 
