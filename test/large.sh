@@ -36,13 +36,16 @@ expect_summary wide.ged 1 '100,000 errors, 0 warnings'
 awk 'BEGIN { for (i = 0; i < 200000; i++) print i " _X @VOID@" }' | tree deep.ged
 expect_summary deep.ged 0 '0 errors, 2 warnings'
 
-# The private copy of the first file has to be the second, printed or saved.
+# The private copy of the first file has to be the second, printed or saved. Any words after the
+# count of hidden people are options.
 expect_private() {
-  "$PROGRAM" --private 1920 "$1" > out 2> err
-  [ "$(tail -n 1 err)" = "$1: people hidden: $3" ] || { tail -n 1 err; exit 1; }
-  cmp "$2" out
-  "$PROGRAM" --private 1920 "$1" -o "private.$1" 2> err
-  cmp out "private.$1"
+  file=$1 expected=$2 hidden=$3
+  shift 3
+  "$PROGRAM" --private 1920 "$@" "$file" > out 2> err
+  [ "$(tail -n 1 err)" = "$file: people hidden: $hidden" ] || { tail -n 1 err; exit 1; }
+  cmp "$expected" out
+  "$PROGRAM" --private 1920 "$@" "$file" -o "private.$file" 2> err
+  cmp out "private.$file"
 }
 
 # One date makes 50,000 generations above it old, and none of those below.
@@ -70,3 +73,19 @@ awk 'BEGIN {
 }' | tree chains.ged
 printf '0 @I1@ INDI\n1 NAME Private\n' | tree expected
 expect_private chains.ged expected '1 of 1'
+
+# Each person's note cites a source of its own, and the last person has a deep dropped line.
+noted() {
+  awk -v is_whole="$1" 'BEGIN {
+    if (is_whole) print "1 SCHMA\n2 TAG _X https://example.org/x"
+    for (i = 1; i <= 100000; i++) {
+      if (is_whole) print "0 @S" i "@ SOUR\n1 TITL Letter"
+      print "0 @I" i "@ INDI\n1 DEAT Y"
+      if (is_whole) print "1 NOTE Ask Mary\n2 CONT about it.\n2 SOUR @S" i "@"
+    }
+    if (is_whole) for (i = 1; i <= 100000; i++) print i (i == 1 ? " _X" : " _Y") " @VOID@"
+  }'
+}
+noted 1 | tree noted.ged
+noted 0 | tree expected
+expect_private noted.ged expected '0 of 100000' --drop NOTE --drop _X --drop SCHMA
