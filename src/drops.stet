@@ -11,6 +11,32 @@ pub type Tag = Text
     "expected one standard or extension tag, such as NOTE or _UID"
 
 pub fn find_dropped(tree: Tree, tags: [Tag]) -> Selection {
+  claim result.flags.size == tree.outline.nodes.size
+  claim every id: Id, node in tree.outline.nodes {
+    every tag in tags {
+      if node.line.tag == tag or (tag == "CONT" and node.is_continued) { result.has(id) }
+    }
+  }
+
+  claim every id: Id, node in tree.outline.nodes {
+    if node.line.tag.starts_with("_") and tree.kind_at(Int(id)) is some(kind) {
+      every tag in tags {
+        if kind.standard_tag() == tag { result.has(id) }
+      }
+    }
+  }
+
+  // A line with a standard tag is dropped for no other reason.
+  claim every id: Id, node in tree.outline.nodes {
+    if result.has(id) {
+      any tag in tags {
+        node.line.tag == tag
+          or (tag == "CONT" and node.is_continued)
+          or node.line.tag.starts_with("_")
+      }
+    }
+  }
+
   Selection.of(tree.outline, id => tags.any(tag => has_tag(tree, id, tag)))
 }
 

@@ -26,6 +26,7 @@ pub fn hide(
     any people.find_hidden(_, _, given, given_year) returned all_hidden {
       given == all_marked
         and given_year == year
+        and result.1.hidden == all_hidden.people.count()
         and any drops.find_dropped(_, given_tags) returned all_dropped {
           given_tags == dropped_tags and any removal.find_kept(_, _, _, _, _) returned all_kept {
             removal.is_sound(tree, index, all_marked, all_dropped, all_hidden, all_kept)

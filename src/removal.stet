@@ -140,21 +140,32 @@ fn is_in_header(tree: Tree, id: Id, kind: Kind) -> Bool {
 
 // Returns the header's SCHMA and TAG lines that are dropped, unless the tree can't do without them.
 fn find_spare(tree: Tree, dropped: Selection) -> Selection {
-  spare = Selection.of(tree.outline, id => {
-    tree.kind(id) is some(:schma | :tag) and is_frame(tree, id) and is_within(tree, dropped, id)
-  })
+  claim (every id: Id { not result.has(id) })
+    or every id: Id { result.has(id) == is_dropped_declaration(tree, dropped, id) }
 
-  if spare.count() == 0 { return spare }
+  var spare = Selection.empty(tree.outline)
   for id: Id, _ in tree.outline.nodes {
-    if needs_declaration(tree, id) { return Selection.empty(tree.outline) }
+    if is_declaration_within(tree, dropped, id) { spare.add(id) }
+  }
+
+  if spare.count() > 0
+      and Selection.of(tree.outline, id => needs_declaration(tree, id)).count() > 0 {
+    return Selection.empty(tree.outline)
   }
 
   spare
 }
 
-// This recurses only from a line of the frame, which is at most at level 2.
-fn is_within(tree: Tree, selection: Selection, id: Id) -> Bool {
-  selection.has(id) or (tree.node(id).parent is some(parent) and is_within(tree, selection, parent))
+fn is_declaration_within(tree: Tree, dropped: Selection, id: Id) -> Bool {
+  claim result == is_dropped_declaration(tree, dropped, id)
+
+  node = tree.node(id)
+  tree.kind(id) is some(:schma | :tag)
+    and is_frame(tree, id)
+    and node.parent is some(parent)
+    and (dropped.has(id)
+      or dropped.has(parent)
+      or (tree.node(parent).parent is some(head) and dropped.has(head)))
 }
 
 // If its extension tag were unfamiliar, this line could cause an error or take someone's place

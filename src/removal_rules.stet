@@ -81,13 +81,18 @@ spec fn must_stay(tree: Tree, id: Id) -> Bool {
     or is_head_grandchild(tree, id, :schma, :tag)
 }
 
-// Nothing that's unwanted, or is directly under something unwanted, stays unless it must.
+spec fn is_within(tree: Tree, selection: Selection, id: Id, levels: Size) -> Bool {
+  selection.has(id)
+    or (levels > 0
+      and parent_of(tree, id) is some(parent)
+      and is_within(tree, selection, parent, levels - 1))
+}
+
+// Nothing that's unwanted, or is under something unwanted, stays unless it must. What must stay is
+// never below level 2, so anything further down goes with its parent.
 spec fn keeps_none_of(tree: Tree, unwanted: Selection, kept: Selection) -> Bool {
-  every id: Id, node in tree.outline.nodes {
-    if kept.has(id)
-        and (unwanted.has(id) or (node.parent is some(parent) and unwanted.has(parent))) {
-      must_stay(tree, id)
-    }
+  every id: Id, _ in tree.outline.nodes {
+    if kept.has(id) and is_within(tree, unwanted, id, 3) { must_stay(tree, id) }
   }
 }
 
