@@ -1,7 +1,7 @@
 # Notes
 
 ## Open questions about the spec
-- **What if `--drop` names a line that a private copy can't do without?** Rule 11 comes first, and it's treated as a marked line is. People, families and their own links stay, and so do the trailer and the header's HEAD, GEDC and VERS, with nothing else under them. So `--drop FAMC` removes an adoption's FAMC, but not a child's own. The header's SCHMA and TAG lines stay only if the tree needs a declaration for a record, a family's or a person's own link, a required line or a date. Any other line goes, and takes with it a parent that can't be without it, so `--drop NAME` removes each SUBM and REPO record. Such tags could be refused instead.
+- **What if `--drop` names a line that a private copy can't do without?** Rule 11 comes first, and it's treated as a marked line is. People, families and their own links stay, and so do the trailer and the header's HEAD, GEDC and VERS, with nothing else under them. So `--drop INDI` leaves each person bare and removes other pointers to them, and `--drop FAMC` removes an adoption's FAMC, but not a child's own. The header's SCHMA and TAG lines stay only if the tree needs a declaration for a record, an own link, a required line or a date, even one that's hidden. Any other line goes, and takes with it a parent that can't be without it, so `--drop NAME` removes each SUBM and REPO record. Such tags could be refused instead.
 - **What does `--drop CONT` leave out?** Half of a value would break rule 3, so a line that has a CONT goes whole, with all that's under it. The tag could be refused instead.
 - **Does `--drop _MEMO` remove NOTE lines, if _MEMO is declared as NOTE?** No, only the _MEMO lines, while `--drop NOTE` removes both. It could instead remove both too.
 

@@ -6,6 +6,7 @@ Checks a GEDCOM 7.0 family tree, reports its problems by line, and prints a clea
     tmp/gedcheck examples/family.ged -o tmp/clean.ged    # save the copy, all or nothing
     tmp/gedcheck --check < examples/family.ged           # only report
     tmp/gedcheck tree.ged --private 1920 -o shared.ged   # leave out the living
+    tmp/gedcheck tree.ged --private 1920 --drop NOTE --drop ADDR   # and notes and addresses too
 
 The first of those reports:
 
@@ -35,7 +36,11 @@ A hidden person keeps their level 0 line and their own FAMC and FAMS lines, and 
 
 The report ends with one more line, such as `tree.ged: people hidden: 2 of 5`, even with `--check`. A tree with errors gets no private copy, and exit code 1. `--out` saves only a new file: if the name is taken, it says `already exists` and exits with 3.
 
-**Read the copy before you share it.** Ids and the text that stays aren't searched for names, so `@MARY_HALE@`, or a note on her dead father that names her, is still there. And people with no dates may be hidden though they're long dead.
+`--drop TAG` also leaves out each line with that tag, at any level and even inside an unfamiliar extension, with all that's under it. So a source that only a dropped note cites goes too. Give it once for each tag, and remember that a shared note is an SNOTE and not a NOTE. A tag that's declared as a standard one goes under either name. The report and who is hidden stay the same, and a hidden person still gains `1 NAME Private`. TAG is one standard or extension tag, spelled as in a file. Anything else exits with 2, and so does `--drop` without `--private`.
+
+A dropped tag never breaks the tree or cuts a value short. People, families, their own links and what the file needs of its header and trailer stay, with nothing else under them. Any other line takes with it a parent that can't be without it, so `--drop TYPE` removes each EVEN too, and `--drop CONT` removes the whole of each continued line. NOTES.md has the details.
+
+**Read the copy before you share it.** Ids and the text that stays aren't searched for names, so `@MARY_HALE@`, or a note on her dead father that names her, is still there unless its tag is dropped. And people with no dates may be hidden though they're long dead.
 
 ## What's checked
 - **Lines:** levels, tags, ids, `@@`, CONT, UTF-8 and banned characters.
@@ -69,8 +74,9 @@ These are proved for any input, on runs that finish. That a run never panics or 
 - **A private copy** is made only if there are no errors, and is printed from the input's own lines, unchanged and in order, with `1 NAME Private` for each hidden person.
   - Whatever stays has its original parent. Every person and family stays, with all their own links. A hidden record keeps nothing else.
   - Nothing that was found to be marked stays, nor anything under it, apart from people, families, their own links, the trailer, and the header's HEAD, GEDC, VERS, SCHMA and TAG lines. Apart from those, nothing that stays points to a hidden person or a removed record.
+  - The same goes for each line that has a dropped tag, or was found to be declared as one, and all that's under it. Who is hidden, and the number that's counted as hidden, are worked out without the dropped tags. Whatever is dropped, all that's said here of marks and hidden records still holds.
   - A marked person or family is hidden, and so is anyone who was found to be born in YEAR or later and not found to be dead. Someone who was found to be dead is hidden only if they're marked.
-  - Reading marks, deaths, dates and pointers is only tested. So are who else is hidden, which records are left over, that nothing more goes than the rules say, the count of people, and that the copy has no errors. The tests compare generated trees against a plain model, and mark each line of a full sample in turn.
+  - Reading marks, deaths, dates and pointers is only tested. So are who else is hidden, which records are left over, that nothing more goes than the rules say, the count of people, and that the copy has no errors. For `--drop`, so are ambiguous tags, when dropped SCHMA and TAG lines have to stay, that the report is the same, and that no other line comes back, such as a leftover record. The tests compare generated trees against a plain model, and mark each line and drop each tag of a full sample in turn.
   - `--out` hands it only to the library function that saves a new file. That this never replaces one is tested, even when two runs save at once.
 - **An input that isn't a tree** never makes or changes a file.
 - **The command** checks all of the named file, or of standard input, and passes each finding to standard error. Unless it can't read the input or write the copy, it exits with 0 if there are no errors and with 1 if there are. With 0 or 1, and neither `--check` nor `--out`, standard output is exactly the copy, if there is one. With `--out`, the whole copy, however long, is handed to the library function that saves the file. That the file then holds them and nothing else is only tested, and so are how a finding is laid out, the order of the findings, and the meaning of the options.
