@@ -69,17 +69,24 @@ These are proved for any input, on runs that finish. That a run never panics or 
 - **One-way links.** Each link between a person and a family that the other record doesn't answer gets a finding on its own line, which names both records. It's an error for a record's own link, and otherwise a warning. The link check reports nothing else, whatever anyone's sex or number of parents or families. FAMS, FAMC, HUSB, WIFE and CHIL are all proved to count, and so is FAMC under BIRT, CHR, ADOP or SLGC.
   - This covers lines that have a place in the tree, and pointers that lead to a record of the right kind. Reporting other pointers, and following misspelled ones, are only tested.
   - That no other standard tag counts as a link is only tested, and so is reading what the header declares an extension tag to be, even among repeated or faulty declarations.
-- **Bad lines.** Each unreadable line is an error with its own number. So is a line that skips a level right after a structure's own line. Whatever came before it, a line other than CONT has a place in the tree if it's at level 0 or its parent has one, and it's under the parent that the levels give it. Guessing a mistyped line's level is only tested, and so is that the checks other than links then go on.
-- **Only another format is refused:** a file gets no copy if it isn't a tree, begins as UTF-16 does, or has a NUL byte and doesn't begin as a tree does. Any other goes without one only if it has a VERS line whose major version isn't 7, or has errors and `--private` is given. Either way it has an error. That a header which names another version is refused, and that no other VERS line counts, is only tested.
-- **A private copy** is made only if there are no errors, and is printed from the input's own lines, unchanged and in order, with `1 NAME Private` for each hidden person.
-  - Whatever stays has its original parent. Every person and family stays, with all their own links. A hidden record keeps nothing else.
-  - Nothing that was found to be marked stays, nor anything under it, apart from people, families, their own links, the trailer, and the header's HEAD, GEDC, VERS, SCHMA and TAG lines. Apart from those, nothing that stays points to a hidden person or a removed record.
-  - The same goes for each line that has a dropped tag, or was found to be declared as one, and all that's under it. Who is hidden, and the number that's counted as hidden, are worked out without the dropped tags. Whatever is dropped, all that's said here of marks and hidden records still holds.
-  - A marked person or family is hidden, and so is anyone who was found to be born in YEAR or later and not found to be dead. Someone who was found to be dead is hidden only if they're marked.
-  - Reading marks, deaths, dates and pointers is only tested. So are who else is hidden, which records are left over, that nothing more goes than the rules say, the count of people, and that the copy has no errors. For `--drop`, so are ambiguous tags, when dropped SCHMA and TAG lines have to stay, that the report is the same, and that no other line comes back, such as a leftover record. The tests compare generated trees against a plain model, and mark each line and drop each tag of a full sample in turn.
-  - `--out` hands it only to the library function that saves a new file. That this never replaces one is tested, even when two runs save at once.
+- **Bad lines.** Each unreadable line is an error with its own number. So is a line that skips a level right after a structure's own line. Whatever came before it, a line other than CONT has a place in the tree if it's at level 0 or its parent has one, and it's under the parent that the levels give it. It's only tested that a misplaced CONT, or a line under a CONT, is an error. So are guessing a mistyped line's level, and that the checks other than links go on after a bad line.
+- **Only another format is refused:** a file gets no copy if it isn't a tree, begins as UTF-16 does, or has a NUL byte and doesn't begin as a tree does. Any other file gets a copy, unless it has a VERS line whose major version isn't 7, or has errors and `--private` is given. A file that gets no copy always gets an error. It's only tested that another version in the header is refused, and that no other VERS line counts.
+- **A private copy** is made only if no error was found. It's printed from the input's own lines, unchanged and in order, with `1 NAME Private` for each hidden person. Whatever stays has its original parent.
+  - Every person and family stays, with all their own links. A hidden record keeps nothing else.
+  - Whatever is marked or has a dropped tag goes, with all that's under it. So does whatever points to a hidden person or a removed record. The only exceptions are people, families, their own links, the trailer, and the header's HEAD, GEDC, VERS, SCHMA and TAG lines.
+  - A marked person or family is hidden. So is anyone born in YEAR or later who isn't dead. The dead are hidden only if they're marked.
+  - `--drop` has no say in who is hidden, or in how many are counted as hidden. All of the above holds whatever is dropped.
+  - With `--out`, the copy goes only to the library function that saves a new file. That this never replaces a file is tested, even when two runs save at once.
+
+  Those rules are proved for what the program finds in the tree. **Finding it is only tested:** marks, deaths, dates, pointers, what a declared or ambiguous tag stands for, and the lines that `--drop CONT` removes. These are only tested too:
+  - Who else is hidden, such as someone with no dates, or a family with a hidden partner.
+  - That a record goes if only removed lines lead to it, as a hidden person's photograph does.
+  - That nothing more goes than the rules say, that the copy has no errors, and the total of people.
+  - That `--drop` leaves the report the same and brings no line back, and when dropped SCHMA and TAG lines have to stay.
+
+  The tests compare generated trees against a plain model. They also mark each line of a full sample in turn, and drop each of its tags.
 - **An input that isn't a tree** never makes or changes a file.
-- **The command** checks all of the named file, or of standard input, and passes each finding to standard error. Unless it can't read the input or write the copy, it exits with 0 if there are no errors and with 1 if there are. With 0 or 1, and neither `--check` nor `--out`, standard output is exactly the copy, if there is one. With `--out`, the whole copy, however long, is handed to the library function that saves the file. That the file then holds them and nothing else is only tested, and so are how a finding is laid out, the order of the findings, and the meaning of the options.
+- **The command,** given valid options, checks all of the named file or of standard input, and passes each finding to standard error. Unless it can't read the input or write the copy, it exits with 0 if it found no errors and with 1 if it found any. With 0 or 1, and neither `--check` nor `--out`, standard output is exactly the copy, if there is one. With `--out`, the whole copy, however long, is handed to the library function that saves the file. That the file then holds just the copy is only tested, and so are how a finding is laid out, the order of the findings, and the meaning of the options.
 
 **That a valid family is never an error is only tested,** apart from its links. test/grammar.txt has the standard's structures a second time, and the tests try each of its rules: once, twice, left out if it's required, and with valid and invalid values. They also compare generated families, with every kind of link, against a plain model.
 
