@@ -1,5 +1,25 @@
 # Reviews
 
+## 2027-01-06, of beaae0a (a second look)
+**No bug found.** The review below looked mostly at `--private` and `--drop`, so this one looked mostly at the checks and the report.
+
+### What I tried
+- 290,000 generated dates, times, ages and coordinates, against a separate grammar. Every verdict matched, and every value was copied unchanged. That grammar is from my memory of the standard, as is my reading of the program's tables, so neither replaces a comparison with its text.
+- 3,000 trees with one-way and repeated links, mixed line endings, indentation, blank lines and look-alike links inside extensions. Each one-way link was reported on its line with both records, and there was no other error.
+- Twelve kinds of damage to each line of the full sample, with two more faults further on. All three were always reported, and the copy kept the bad line. A cut at any byte was an error, unless it lost only the last line ending.
+- Files with 300,000 findings, extension tags or declarations, and a date of 24 MB. Each took under 4 s.
+- Input, output and report pipes that stall for 75 s, closed streams, named pipes, odd file names, and saving over a file that only its owner may read.
+
+### For the owner to decide
+These are new, and each follows the rules as they're written. I saw each one, with `--private 1920` in the first four. The worst are first.
+
+1. **A living family's address is shared if the living partner has no record.** A family has a dead HUSB, `1 WIFE @VOID@` with `2 PHRASE Mary Hale`, and a child born in 2016. The child is hidden, but the wife's name, the marriage in 2015 and the family's RESI with its ADDR all stay. A family with no partners keeps its events and address too. Should such a family be hidden unless it's old?
+2. **A slip in a standard URI turns its checks off, with no warning.** If _R is declared as `http://gedcom.io/terms/v7/RESN` (http for https), a dead person with `1 _R PRIVACY` is copied whole. If _F is declared as `https://gedcom.io/terms/v7/INDI-FAMS` (for FAMS), its one-way link isn't reported. The report says `0 errors, 0 warnings`. Should an unknown URI at gedcom.io get a warning?
+3. **A mark can miss what was meant.** A dead person with `1 RESN _PRIVATE` is copied whole, with no warning if that value is declared. And if a confidential person has an ALIA to a second record of themselves, that record stays, less its ALIA back. Should an unfamiliar RESN value count as a mark, and should a mark follow ALIA?
+4. **A Hebrew year without its thousands shares the living.** `2 DATE HEBREW 15 NSN 745`, a customary way to write 5745 (1985), is early, so someone born then is copied whole with no warning. Any answer to the two-digit year below should cover it.
+5. **A tree that's cut short replaces a whole one.** `cut.ged -o good.ged` reports that the input may have been cut short and exits with 1, but good.ged is replaced by the five lines that were left. Should an input with no trailer be allowed to replace another file?
+6. **An old file with no readable version is labeled as UTF-8.** One with `1 CHAR ANSI`, a Latin-1 name and no GEDC gets errors, but `old.ged -o old.ged` still puts UTF-8's byte-order mark before its unchanged bytes, so other programs may misread its accents. `2 VERS 5,5`, and `5.5.1` after two spaces, get a copy too. Should a file that isn't UTF-8 go without the mark?
+
 ## 2027-01-06, of b16e596 (after `--drop`)
 **No bug found.**
 
