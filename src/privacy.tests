@@ -322,3 +322,60 @@ test "a dropped birth or death still decides who is hidden" {
     dropping: ["DEAT", "BIRT"],
   )
 }
+
+test "a short year makes nobody old, but still shows a death" {
+  expect_example(5, 11, """
+    0 @I1@ INDI
+    +1 NAME Private
+    -1 NAME Ann /Hale/
+    -1 BIRT
+    -2 DATE 12 MAR 85
+    1 FAMC @F1@
+    0 @I2@ INDI
+    +1 NAME Private
+    -1 NAME Joan /Hale/
+    1 FAMS @F1@
+    0 @I3@ INDI
+    +1 NAME Private
+    -1 BIRT
+    -2 DATE HEBREW 15 NSN 745
+    0 @I4@ INDI
+    +1 NAME Private
+    -1 CENS
+    -2 DATE JULIAN 999
+    0 @I5@ INDI
+    +1 NAME Private
+    -1 CENS
+    -2 DATE BET 1910 AND 25
+    0 @I6@ INDI
+    1 CENS
+    2 DATE 1000
+    0 @I7@ INDI
+    1 CENS
+    2 DATE FRENCH_R 12
+    0 @I8@ INDI
+    1 CENS
+    2 DATE 44 BCE
+    0 @I9@ INDI
+    1 BIRT
+    2 DATE 742
+    1 DEAT
+    2 DATE 814
+    0 @I10@ INDI
+    1 BIRT
+    2 DATE ABT 970
+    1 FAMS @F2@
+    0 @I11@ INDI
+    1 BIRT
+    2 DATE 1002
+    1 FAMC @F2@
+    0 @F1@ FAM
+    1 WIFE @I2@
+    1 CHIL @I1@
+    -1 NCHI 1
+    0 @F2@ FAM
+    1 HUSB @I10@
+    1 CHIL @I11@
+    1 NCHI 1
+    """)
+}
