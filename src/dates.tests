@@ -1,3 +1,4 @@
+import sim
 import time
 import ./helpers { copy_of, person_problems, problems, tree }
 
@@ -112,6 +113,36 @@ test "a date is early if its latest year is below the given one" {
   )
   expect is_early(date, year) and is_early(date, 9999)
   expect not is_early(date, year - 1) and not is_early(date, 1)
+}
+
+type FullYear = Int where 1000 <= it <= 9999
+
+// In each of these, # is the date, and any other year is long ago.
+const wordings: List<Text> = [
+  "#",
+  "ABT #",
+  "CAL #",
+  "EST #",
+  "BEF #",
+  "TO #",
+  "BET 1000 AND #",
+  "BET # AND FRENCH_R 1",
+  "FROM 44 BCE TO #",
+  "FROM # TO HEBREW 5000",
+]
+
+test "a year that has lost any of its digits is never early" (full: FullYear, year: Year) {
+  start = sim.one_of(["", "12 MAR ", "GREGORIAN ", "JULIAN MAR ", "HEBREW ", "HEBREW 15 NSN "])
+  var digits = copy "{full}".bytes
+  for _ in 0..3 {
+    digits.remove(Sim.below(digits.size))
+    for wording in wordings {
+      expect is_early(wording.replace("#", "{start}{full}"), 9999) or full >= 9989
+      for zeros in ["", "000"] {
+        expect not is_early(wording.replace("#", "{start}{zeros}{digits.utf8_lossy()}"), year)
+      }
+    }
+  }
 }
 
 test "a year BCE is always early" {

@@ -22,7 +22,7 @@ fn Record.id(self) -> Text { "@{@sort.letter}{@number}@" }
 // Each of these may be in a record of any sort.
 type Detail =
   | mark
-  | event(birth: Bool, year: Few, is_marked: Bool)
+  | event(birth: Bool, year: Text, is_marked: Bool)
   | death
   | pointer(Record, is_marked: Bool)
   | pointer_in_pointer(Record, Record)
@@ -38,7 +38,7 @@ fn written(detail: Detail, owner: Sort) -> Text {
     :mark => if owner is :other { "1 RESN PRIVACY\n" } else { "1 RESN CONFIDENTIAL\n" }
     :event(birth, year, is_marked) => {
       tag = if birth and owner is :person { "BIRT" } else { "CENS" }
-      "1 {tag}\n2 DATE {1918 + year}\n{mark_at(2, is_marked)}"
+      "1 {tag}\n2 DATE {year}\n{mark_at(2, is_marked)}"
     }
     :death => if owner is :family { "1 DIV Y\n" } else { "1 DEAT Y\n" }
     :pointer(to, is_marked) => "1 _SEE {to.id()}\n{mark_at(2, is_marked)}"
@@ -111,9 +111,9 @@ fn is_marked(rows: [Row], at: Int) -> Bool {
   has_child(rows, at, child => rows[child].tag is "RESN" | "_RULE")
 }
 
-fn has_event(rows: [Row], at: Int, tags: [Str], years: [Str]) -> Bool {
+fn has_event(rows: [Row], at: Int, tags: [Str], dates: [Str]) -> Bool {
   has_child(rows, at, event => {
-    tags.has(rows[event].tag) and has_child(rows, event, date => years.has(rows[date].value))
+    tags.has(rows[event].tag) and has_child(rows, event, date => dates.has(rows[date].value))
   })
 }
 
@@ -128,7 +128,7 @@ fn hidden_people(rows: [Row]) -> Set<Int> {
       return false
     }
 
-    has_event(rows, at, ["BIRT", "CENS"], ["1918", "1919"])
+    has_event(rows, at, ["BIRT", "CENS"], ["1000", "1919"])
       or has_link(rows, at, "FAMS", found)
       or has_link(rows, at, "CHIL", found)
   })
@@ -188,6 +188,9 @@ fn leftover_records(rows: [Row], removed: Set<Int>) -> Set<Int> {
   led_to.difference(needed)
 }
 
+// Two of these are early, one is late, and one is too short to be either.
+const years: List<Text> = ["1000", "1919", "1920", "999"]
+
 fn draw_record() -> Record { Record { sort: sim.one_of(Sort.all), number: Sim.below(3) } }
 
 fn draw_detail() -> Detail {
@@ -195,7 +198,7 @@ fn draw_detail() -> Detail {
   match Sim.below(12) {
     0 => :mark
     1..=2 => :death
-    3..=6 => :event(Sim.below(2) == 0, Sim.below(3), is_marked)
+    3..=6 => :event(Sim.below(2) == 0, sim.one_of(years), is_marked)
     7..=10 => :pointer(draw_record(), is_marked)
     else => :pointer_in_pointer(draw_record(), draw_record())
   }
