@@ -54,6 +54,7 @@ The rest:
 
 With `--private`:
 - A range's latest year is the later of its two, even if it runs backward. If either end is in an unfamiliar calendar, it isn't early.
+- Leading zeros don't make a year long, so `0985` is never early.
 - A BIRT date names each year that's written in it, in a standard calendar, with nothing added for ABT, CAL or EST. So `BEF 1950` and `BET 1900 AND 1950` name 1950. One such BIRT among several is enough.
 - A DATE with no value still makes a DEAT, BURI or CREM count.
 - Only a record at level 0 is a person or a family, and only the lines directly under it are its events, attributes and own links. A family that an adoption alone names doesn't have that child.

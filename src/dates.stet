@@ -52,12 +52,13 @@ fn parse_ends(words: [Str]) -> (Date?, Date?) {
 
 pub type Year = Int where 1 <= it <= 9999
 
-// Says whether the latest year that the text allows is below this one.
+// Says whether the latest year that the text allows is surely below this one.
 pub fn is_early(text: Str, year: Year) -> Bool {
   words = text.split(' ').list()
   if words[0] == "AFT" or (words[0] == "FROM" and not words.has("TO")) { return false }
   ends = parse_ends(words) catch _ { return false }
   (some(first), some(last)) = ends else return false
+  if first.has_short_year() or last.has_short_year() { return false }
   margin = if words[0] is "ABT" | "CAL" | "EST" { 10 } else { 0 }
 
   // A range may run backward, so either end could be the later one.
@@ -69,6 +70,9 @@ pub fn names_year_or_later(text: Str, year: Year) -> Bool {
   (first, last) = parse_ends(text.split(' ').list()) catch _ { return false }
   [first, last].any(end => end is some(date) and not date.is_before(year))
 }
+
+// Such a year may have lost digits, as 85 for 1985 has. A French year or one BCE is short anyway.
+fn Date.has_short_year(self) -> Bool { @calendar is not :french and 1 <= @year < 1000 }
 
 // The limit is converted, and not the date, whose year may be too large to add to.
 fn Date.is_before(self, limit: Int) -> Bool {

@@ -104,7 +104,7 @@ test "a date is early if its latest year is below the given one" {
     ("FROM 1800 TO 1919", 1920),
     ("BET 1900 AND 1919", 1920),
     ("BET 1950 AND 1900", 1951),
-    ("BET 50 BCE AND 50", 51),
+    ("BET 50 BCE AND 1000", 1001),
     ("FRENCH_R 127", 1920),
     ("ABT FRENCH_R 1 VEND 12", 1815),
     ("HEBREW 5679", 1920),
@@ -145,6 +145,11 @@ test "a year that has lost any of its digits is never early" (full: FullYear, ye
   }
 }
 
+test "a date with a short year is valid, but is never early" {
+  date = each("12 MAR 85", "198", "0999", "HEBREW 15 NSN 745", "BET 50 BCE AND 50")
+  expect born(date) == [] and not is_early(date, 9999)
+}
+
 test "a year BCE is always early" {
   expect is_early(each("1 BCE", "ABT 1 BCE", "JULIAN 2000 BCE", "FROM 9 BCE TO 2 BCE"), 1)
 }
@@ -179,5 +184,6 @@ test "a date names the years that are written in it" {
     "HEBREW 5680",
   )
   expect names_year_or_later(date, 1920) and not names_year_or_later(date, 1921)
+  expect names_year_or_later("742", 742) and not names_year_or_later("742", 743)
   expect not names_year_or_later(each("", "_MAYAN 2000", "2000 BCE"), 1)
 }
