@@ -379,3 +379,46 @@ test "a short year makes nobody old, but still shows a death" {
     1 NCHI 1
     """)
 }
+
+test "a blank date or place doesn't make anyone dead" {
+  expect_example(3, 7, """
+    0 @I1@ INDI
+    +1 NAME Private
+    -1 NAME Sam /Ng/
+    -1 BIRT
+    -2 DATE 1990
+    -1 DEAT
+    -2 DATE
+    0 @I2@ INDI
+    +1 NAME Private
+    -1 NAME Al /Ng/
+    -1 DEAT
+    -2 DATE
+    -2 PLAC
+    0 @I3@ INDI
+    +1 NAME Private
+    -1 NAME Jo /Ng/
+    -1 BURI
+    -2 PLAC , , ,
+    0 @I4@ INDI
+    1 NAME Eve /Ng/
+    1 DEAT
+    2 DATE
+    3 PHRASE in infancy
+    0 @I5@ INDI
+    1 NAME Tom /Ng/
+    1 CREM
+    2 DATE
+    2 PLAC , , York
+    0 @I6@ INDI
+    1 NAME Pat /Ng/
+    1 DEAT Y
+    2 DATE
+    0 @I7@ INDI
+    1 NAME Old /Ng/
+    1 BIRT
+    2 DATE 1850
+    1 DEAT
+    2 DATE
+    """)
+}
