@@ -1,3 +1,4 @@
+import sim
 import ./helpers { classified, declaring, errors, tree }
 import ./marks
 import ./report { Report }
@@ -23,6 +24,7 @@ fn is_hidden(details: Str) -> Bool {
     ("_BORN", "BIRT"),
     ("_WHEN", "DATE"),
     ("_WHERE", "PLAC"),
+    ("_WORDS", "PHRASE"),
     ("_JEWISH", "cal-HEBREW"),
   ])
   hidden_in("{declarations}\n0 @I1@ INDI\n{details}") == ["@I1@"]
@@ -42,6 +44,27 @@ test "a death, a burial or a cremation needs Y, a date or a place" {
 
   for other in ["", "\n2 NOTE Not found yet", "\n2 SDATE 1800", "\n2 _X\n3 DATE 1800"] {
     expect is_hidden("1 {event}{other}")
+  }
+}
+
+// Returns a field of a form, on up to three lines. Each # is a gap that's left blank or filled in.
+fn draw_field(level: Int, tags: [Str]) -> Text {
+  starts = ["{level} {sim.one_of(tags)}"] + List.filled(Sim.below(3), "{level + 1} CONT")
+  starts.map(start => "\n{start}{sim.one_of(["", " #", "  #", " ,#", " , #, ,  "])}").join("")
+}
+
+test "a death's form counts just when its date or its place is filled in" (_run: u32) {
+  date = "\n2 {sim.one_of(["DATE", "_WHEN"])}"
+  place = draw_field(2, ["PLAC", "_WHERE"])
+  details = sim.one_of(["", date, date + draw_field(3, ["PHRASE", "_WORDS"])])
+    + sim.one_of(["", place, "{place}\n3 FORM Town, County\n3 _WORDS Unknown"])
+  form = "1 BIRT\n2 DATE 1990\n1 {sim.one_of(["DEAT", "BURI", "CREM", "_DIED"])}{details}"
+  expect is_hidden(form.replace("#", ""))
+  for at, byte in form.bytes {
+    if byte != '#' { continue }
+    expect not is_hidden(
+      "{form[..at]}{sim.one_of(["York", "?", "京"])}{form[at..]}".replace("#", "")
+    )
   }
 }
 

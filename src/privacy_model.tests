@@ -23,7 +23,7 @@ fn Record.id(self) -> Text { "@{@sort.letter}{@number}@" }
 type Detail =
   | mark
   | event(birth: Bool, year: Text, is_marked: Bool)
-  | death
+  | death(sign: Text)
   | pointer(Record, is_marked: Bool)
   | pointer_in_pointer(Record, Record)
 
@@ -40,7 +40,7 @@ fn written(detail: Detail, owner: Sort) -> Text {
       tag = if birth and owner is :person { "BIRT" } else { "CENS" }
       "1 {tag}\n2 DATE {year}\n{mark_at(2, is_marked)}"
     }
-    :death => if owner is :family { "1 DIV Y\n" } else { "1 DEAT Y\n" }
+    :death(sign) => if owner is :family { "1 DIV{sign}\n" } else { "1 DEAT{sign}\n" }
     :pointer(to, is_marked) => "1 _SEE {to.id()}\n{mark_at(2, is_marked)}"
     :pointer_in_pointer(outer, inner) => "1 _SEE {outer.id()}\n2 _ALSO {inner.id()}\n"
   }
@@ -111,14 +111,19 @@ fn is_marked(rows: [Row], at: Int) -> Bool {
   has_child(rows, at, child => rows[child].tag is "RESN" | "_RULE")
 }
 
-fn has_event(rows: [Row], at: Int, tags: [Str], dates: [Str]) -> Bool {
+fn has_event(rows: [Row], at: Int, tags: [Str], values: [Str]) -> Bool {
   has_child(rows, at, event => {
-    tags.has(rows[event].tag) and has_child(rows, event, date => dates.has(rows[date].value))
+    tags.has(rows[event].tag) and has_child(rows, event, detail => values.has(rows[detail].value))
   })
 }
 
 fn has_link(rows: [Row], at: Int, tag: Str, targets: Set<Int>) -> Bool {
   has_child(rows, at, link => rows[link].tag == tag and points_into(rows, link, targets))
+}
+
+fn is_dead(rows: [Row], at: Int) -> Bool {
+  has_child(rows, at, event => rows[event].text == "1 DEAT Y")
+    or has_event(rows, at, ["DEAT"], [", York"])
 }
 
 // Rules 2 to 5, for people. A family is in `aged` if it makes its partners old.
@@ -134,9 +139,7 @@ fn hidden_people(rows: [Row]) -> Set<Int> {
   })
 
   closure(rows, (at, _) => {
-    rows[at].tag == "INDI"
-      and (is_marked(rows, at)
-        or not (aged.has(at) or has_child(rows, at, e => rows[e].tag == "DEAT")))
+    rows[at].tag == "INDI" and (is_marked(rows, at) or not (aged.has(at) or is_dead(rows, at)))
   })
 }
 
@@ -191,13 +194,15 @@ fn leftover_records(rows: [Row], removed: Set<Int>) -> Set<Int> {
 // Two of these are early, one is late, and one is too short to be either.
 const years: List<Text> = ["1000", "1919", "1920", "999"]
 
+const signs_of_death: List<Text> = [" Y", "\n2 PLAC , York", "\n2 PLAC , ,", "\n2 DATE"]
+
 fn draw_record() -> Record { Record { sort: sim.one_of(Sort.all), number: Sim.below(3) } }
 
 fn draw_detail() -> Detail {
   is_marked = Sim.below(5) == 0
   match Sim.below(12) {
     0 => :mark
-    1..=2 => :death
+    1..=2 => :death(sim.one_of(signs_of_death))
     3..=6 => :event(Sim.below(2) == 0, sim.one_of(years), is_marked)
     7..=10 => :pointer(draw_record(), is_marked)
     else => :pointer_in_pointer(draw_record(), draw_record())
