@@ -4,6 +4,7 @@
 - **What if `--drop` names a line that a private copy can't do without?** Rule 11 comes first, and it's treated as a marked line is. People, families and their own links stay, and so do the trailer and the header's HEAD, GEDC and VERS, with nothing else under them. So `--drop INDI` leaves each person bare and removes other pointers to them, and `--drop FAMC` removes an adoption's FAMC, but not a child's own. The header's SCHMA and TAG lines stay only if the tree needs a declaration for a record, an own link, a required line or a date, even one that's hidden. Any other line goes, and takes with it a parent that can't be without it, so `--drop NAME` removes each SUBM and REPO record. Such tags could be refused instead.
 - **What does `--drop CONT` leave out?** Half of a value would break rule 3, so a line that has a CONT goes whole, with all that's under it. The tag could be refused instead.
 - **Does `--drop _MEMO` remove NOTE lines, if _MEMO is declared as NOTE?** No, only the _MEMO lines, while `--drop NOTE` removes both. It could instead remove both too.
+- **Is a PLAC blank if it has only a tab, a no-break space or a `?`?** No. Only plain spaces and commas are blank, so any of those under DEAT, BURI or CREM makes someone dead, and shares them. Other kinds of space could be blank too.
 
 ## Rules that must always hold
 1. Every one-way family link is reported, with both records named, and a two-way link never is.
@@ -56,7 +57,7 @@ With `--private`:
 - A range's latest year is the later of its two, even if it runs backward. If either end is in an unfamiliar calendar, it isn't early.
 - Leading zeros don't make a year long, so `0985` is never early.
 - A BIRT date names each year that's written in it, in a standard calendar, with nothing added for ABT, CAL or EST. So `BEF 1950` and `BET 1900 AND 1950` name 1950. One such BIRT among several is enough.
-- A DATE with no value still makes a DEAT, BURI or CREM count.
+- A death's PLAC or PHRASE is judged with its CONT lines, so it's blank only if they all are. Nothing under a blank PLAC makes it count, not even a MAP.
 - Only a record at level 0 is a person or a family, and only the lines directly under it are its events, attributes and own links. A family that an adoption alone names doesn't have that child.
 - A tag that's declared as RESN, CONFIDENTIAL or PRIVACY counts as that even if it's ambiguous, and so does one that's declared as a dropped tag. No other ambiguous tag counts as anything. Where its place settles what a tag is, it counts only as that.
 - A record whose own level 0 line points to a hidden person or a removed record goes too.

@@ -27,7 +27,7 @@ A file gets one error and no copy if it's in UTF-16, if it isn't text, as a GEDZ
 `--private YEAR`, with a YEAR from 1 to 9999, leaves out the living and all that's marked. Only this option lets a copy lose lines. The whole input is checked and judged, and a tag that's declared as a standard one counts as that one.
 
 - Anything is **marked** if a RESN directly under it lists CONFIDENTIAL or PRIVACY, even an unfamiliar extension.
-- A person is **dead** if their DEAT, BURI or CREM has Y, a DATE or a PLAC.
+- A person is **dead** if their DEAT, BURI or CREM has Y, a DATE or a PLAC. One that's empty, or only spaces and commas, doesn't count, except for an empty DATE whose PHRASE has more than that, such as `in infancy`.
 - A date is **early** if its latest year is below YEAR, after adding 10 for ABT, CAL or EST, adding 1792 to a French year and taking 3760 from a Hebrew one. A year BCE always is. AFT, FROM without TO, an empty date and an unfamiliar calendar never are. Nor is a date with any year that's written below 1000, unless that year is French or BCE, since `85` may mean 1985. Such a date is still valid, and still shows a death.
 - A person is **old** if one of their events or attributes has an early DATE, or if they're a partner in a family that has such an event or attribute, or an old child. But nobody is old whose BIRT date names YEAR or later. Ordinances, NO and CHAN aren't events.
 - A person is **hidden** if they're marked, or neither dead nor old. A family is hidden if it's marked or a partner is hidden.
@@ -40,7 +40,7 @@ The report ends with one more line, such as `tree.ged: people hidden: 2 of 5`, e
 
 A dropped tag never breaks the tree or cuts a value short. People, families, their own links and what the file needs of its header and trailer stay, with nothing else under them. Any other line takes with it a parent that can't be without it, so `--drop TYPE` removes each EVEN too, and `--drop CONT` removes the whole of each continued line. NOTES.md has the details.
 
-**Read the copy before you share it.** Ids and the text that stays aren't searched for names, so `@MARY_HALE@`, or a note on her dead father that names her, is still there unless its tag is dropped. And people with no dates, or from before the year 1000, may be hidden though they're long dead.
+**Read the copy before you share it.** Ids and the text that stays aren't searched for names, so `@MARY_HALE@`, or a note on her dead father that names her, is still there unless its tag is dropped. A reserved grave with a PLAC still counts as a death, so its owner is copied whole. And people with no dates, or from before the year 1000, may be hidden though they're long dead.
 
 ## What's checked
 - **Lines:** levels, tags, ids, `@@`, CONT, UTF-8 and banned characters.

@@ -15,8 +15,14 @@ pub data Node {
   record: Id?,  // The structure at level 0 that this one is inside.
   children: List<Id> = [],
   is_continued: Bool = false,
+  has_filled_cont: Bool = false,
   is_damaged: Bool = false,  // A line that may have been a child of this one couldn't be placed.
 }
+
+// Its value, on its own line or a CONT, has more than the spaces and commas of a blank form.
+pub fn Node.is_filled_in(self) -> Bool { has_filling(@line) or @has_filled_cont }
+
+fn has_filling(line: Line) -> Bool { line.payload.any(byte => byte is not ' ' | ',') }
 
 pub type Outline { pub readonly nodes: List<Node> }
 
@@ -107,6 +113,7 @@ fn Outline.continue_payload(edit self, id: Id?, number: Int, line: Line, edit re
   if line.xref is not none { report.error(number, "CONT can't have an id") }
   if id is some(continued) and @nodes[continued].children.is_empty() {
     @nodes[continued].is_continued = true
+    if has_filling(line) { @nodes[continued].has_filled_cont = true }
   } else {
     report.error(number, "CONT has to come right after the line that it continues")
   }

@@ -88,8 +88,18 @@ fn is_dead(tree: Tree, person: Id) -> Bool {
     event = tree.node(id)
     tree.kind(id) is some(:deat | :buri | :crem)
       and (event.line.payload == "Y"
-        or event.children.any(detail => tree.kind(detail) is some(:date | :plac)))
+        or event.children.any(detail => says_when_or_where(tree, detail)))
   })
+}
+
+fn says_when_or_where(tree: Tree, detail: Id) -> Bool {
+  node = tree.node(detail)
+  match tree.kind(detail) {
+    some(:plac) => node.is_filled_in()
+    some(:date) => node.is_filled_in()
+      or node.children.any(id => tree.kind(id) == :phrase and tree.node(id).is_filled_in())
+    else => false
+  }
 }
 
 // Returns the old people, and the families that show their partners to be old. Age passes from a
