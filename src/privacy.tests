@@ -422,3 +422,55 @@ test "a blank date or place doesn't make anyone dead" {
     2 DATE
     """)
 }
+
+test "a family whose partner has no record is hidden, unless it's old" {
+  expect_example(1, 3, """
+    0 @I1@ INDI
+    1 NAME Tom /Hale/
+    1 DEAT Y
+    1 FAMS @F1@
+    1 FAMS @F5@
+    0 @I2@ INDI
+    +1 NAME Private
+    -1 NAME Sam /Hale/
+    -1 BIRT
+    -2 DATE 2016
+    1 FAMC @F1@
+    1 FAMC @F2@
+    0 @I3@ INDI
+    1 NAME Eve /Roe/
+    1 BIRT
+    2 DATE 1850
+    1 FAMC @F3@
+    0 @F1@ FAM
+    1 HUSB @I1@
+    1 WIFE @VOID@
+    -2 PHRASE Mary Hale
+    1 CHIL @I2@
+    -1 MARR
+    -2 DATE 2015
+    -2 SOUR @S1@
+    -1 RESI
+    -2 ADDR 4 High Street
+    0 @F2@ FAM
+    1 CHIL @I2@
+    -1 RESI
+    -2 ADDR 9 Low Road
+    0 @F3@ FAM
+    1 CHIL @I3@
+    1 RESI
+    2 PLAC York
+    0 @F4@ FAM
+    1 HUSB @VOID@
+    2 PHRASE A sailor
+    1 MARR
+    2 DATE 1880
+    0 @F5@ FAM
+    1 HUSB @I1@
+    1 CHIL @VOID@
+    1 RESI
+    2 PLAC Leeds
+    -0 @S1@ SOUR
+    -1 TITL Mary's marriage certificate
+    """)
+}
