@@ -17,6 +17,10 @@ pub fn is_family(tree: Tree, id: Id) -> Bool {
   tree.node(id).parent is none and tree.kind(id) == :record_fam
 }
 
+spec fn is_partner_link(tree: Tree, id: Id) -> Bool {
+  links.is_own_link(tree, id) and tree.kind_at(Int(id)) is some(:fam_husb | :fam_wife)
+}
+
 pub data Hidden { people: Selection, families: Selection }
 
 pub fn find_hidden(tree: Tree, index: Records, marked: Selection, year: Year) -> Hidden {
@@ -44,6 +48,25 @@ pub fn find_hidden(tree: Tree, index: Records, marked: Selection, year: Year) ->
 
   claim every id: Id, _ in tree.outline.nodes {
     if result.people.has(id) and is_dead(tree, id) { marked.has(id) }
+  }
+
+  // A family would give away a partner who may be alive. So one that's shown has
+  // no hidden partner, and unless it's old, it has a partner and each of them has a record.
+  claim any find_old(_, _, _) returned aged {
+    every family: Id, node in tree.outline.nodes {
+      if is_family(tree, family) and not result.families.has(family) {
+        (aged.has(family) or any link in node.children { is_partner_link(tree, link) })
+          and every link in node.children {
+            if is_partner_link(tree, link) {
+              if index.target(tree, link) is some(partner) {
+                not result.people.has(partner)
+              } else {
+                aged.has(family)
+              }
+            }
+          }
+      }
+    }
   }
 
   members = find_members(tree, index)

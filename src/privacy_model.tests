@@ -24,6 +24,7 @@ type Detail =
   | mark
   | event(birth: Bool, year: Text, is_marked: Bool)
   | death(sign: Text)
+  | unrecorded(is_child: Bool)
   | pointer(Record, is_marked: Bool)
   | pointer_in_pointer(Record, Record)
 
@@ -41,6 +42,11 @@ fn written(detail: Detail, owner: Sort) -> Text {
       "1 {tag}\n2 DATE {year}\n{mark_at(2, is_marked)}"
     }
     :death(sign) => if owner is :family { "1 DIV{sign}\n" } else { "1 DEAT{sign}\n" }
+    :unrecorded(is_child) => {
+      tags = if owner is :family { ("CHIL", "HUSB") } else { ("FAMC", "FAMS") }
+      if owner is :other { return "1 _SEE @VOID@\n" }
+      "1 {if is_child { tags.0 } else { tags.1 }} @VOID@\n2 _ABOUT someone\n"
+    }
     :pointer(to, is_marked) => "1 _SEE {to.id()}\n{mark_at(2, is_marked)}"
     :pointer_in_pointer(outer, inner) => "1 _SEE {outer.id()}\n2 _ALSO {inner.id()}\n"
   }
@@ -126,9 +132,9 @@ fn is_dead(rows: [Row], at: Int) -> Bool {
     or has_event(rows, at, ["DEAT"], [", York"])
 }
 
-// Rules 2 to 5, for people. A family is in `aged` if it makes its partners old.
-fn hidden_people(rows: [Row]) -> Set<Int> {
-  aged = closure(rows, (at, found) => {
+// Rules 3 and 4. A family is among these if it has an early event or an old child.
+fn aged_records(rows: [Row]) -> Set<Int> {
+  closure(rows, (at, found) => {
     if rows[at].tag is not "INDI" | "FAM" or has_event(rows, at, ["BIRT"], ["1920"]) {
       return false
     }
@@ -137,9 +143,25 @@ fn hidden_people(rows: [Row]) -> Set<Int> {
       or has_link(rows, at, "FAMS", found)
       or has_link(rows, at, "CHIL", found)
   })
+}
 
+// Rule 5, for people.
+fn hidden_people(rows: [Row]) -> Set<Int> {
+  aged = aged_records(rows)
   closure(rows, (at, _) => {
     rows[at].tag == "INDI" and (is_marked(rows, at) or not (aged.has(at) or is_dead(rows, at)))
+  })
+}
+
+fn hidden_families(rows: [Row], people: Set<Int>) -> Set<Int> {
+  aged = aged_records(rows)
+  closure(rows, (at, _) => {
+    if rows[at].tag != "FAM" { return false }
+    has_void_partner = has_child(rows, at, link => rows[link].text == "1 HUSB @VOID@")
+    has_partner = has_child(rows, at, link => rows[link].tag is "HUSB" | "WIFE")
+    is_marked(rows, at)
+      or has_link(rows, at, "WIFE", people)
+      or ((has_void_partner or not has_partner) and not aged.has(at))
   })
 }
 
@@ -150,13 +172,10 @@ fn is_dropped(row: Row, tags: [Tag]) -> Bool {
 
 // Rules 6 and 7, and rule 2 of --drop.
 fn removed_rows(rows: [Row], people: Set<Int>, tags: [Tag]) -> Set<Int> {
-  families = closure(rows, (at, _) => {
-    rows[at].tag == "FAM" and (is_marked(rows, at) or has_link(rows, at, "WIFE", people))
-  })
-
+  families = hidden_families(rows, people)
   closure(rows, (at, found) => {
     row = rows[at]
-    if row.tag is "INDI" | "FAM" | "FAMS" | "FAMC" | "WIFE" | "CHIL" { return false }
+    if row.tag is "INDI" | "FAM" | "FAMS" | "FAMC" | "HUSB" | "WIFE" | "CHIL" { return false }
     people.has(row.record)
       or families.has(row.record)
       or points_into(rows, at, people)
@@ -200,11 +219,12 @@ fn draw_record() -> Record { Record { sort: sim.one_of(Sort.all), number: Sim.be
 
 fn draw_detail() -> Detail {
   is_marked = Sim.below(5) == 0
-  match Sim.below(12) {
+  match Sim.below(15) {
     0 => :mark
     1..=2 => :death(sim.one_of(signs_of_death))
     3..=6 => :event(Sim.below(2) == 0, sim.one_of(years), is_marked)
     7..=10 => :pointer(draw_record(), is_marked)
+    11..=13 => :unrecorded(Sim.below(3) == 0)
     else => :pointer_in_pointer(draw_record(), draw_record())
   }
 }
