@@ -59,6 +59,7 @@ With `--private`:
 - A BIRT date names each year that's written in it, in a standard calendar, with nothing added for ABT, CAL or EST. So `BEF 1950` and `BET 1900 AND 1950` name 1950. One such BIRT among several is enough.
 - A death's PLAC or PHRASE is judged with its CONT lines, so it's blank only if they all are. Nothing under a blank PLAC makes it count, not even a MAP.
 - Only a record at level 0 is a person or a family, and only the lines directly under it are its events, attributes and own links. A family that an adoption alone names doesn't have that child.
+- An old child shows a family that lacks a partner's record even if the child is marked. An old partner doesn't show it.
 - A tag that's declared as RESN, CONFIDENTIAL or PRIVACY counts as that even if it's ambiguous, and so does one that's declared as a dropped tag. No other ambiguous tag counts as anything. Where its place settles what a tag is, it counts only as that.
 - A record whose own level 0 line points to a hidden person or a removed record goes too.
 - The numbers in `people hidden: 1500 of 2000` have no commas.

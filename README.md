@@ -30,7 +30,8 @@ A file gets one error and no copy if it's in UTF-16, if it isn't text, as a GEDZ
 - A person is **dead** if their DEAT, BURI or CREM has Y, a DATE or a PLAC. One that's empty, or only spaces and commas, doesn't count, except for an empty DATE whose PHRASE has more than that, such as `in infancy`.
 - A date is **early** if its latest year is below YEAR, after adding 10 for ABT, CAL or EST, adding 1792 to a French year and taking 3760 from a Hebrew one. A year BCE always is. AFT, FROM without TO, an empty date and an unfamiliar calendar never are. Nor is a date with any year that's written below 1000, unless that year is French or BCE, since `85` may mean 1985. Such a date is still valid, and still shows a death.
 - A person is **old** if one of their events or attributes has an early DATE, or if they're a partner in a family that has such an event or attribute, or an old child. But nobody is old whose BIRT date names YEAR or later. Ordinances, NO and CHAN aren't events.
-- A person is **hidden** if they're marked, or neither dead nor old. A family is hidden if it's marked or a partner is hidden.
+- A person is **hidden** if they're marked, or neither dead nor old.
+- A family is **hidden** if it's marked or a partner is hidden. So is one with a `@VOID@` partner, or no partner at all, unless it has an early event or attribute, or an old child. That changes no person's record, and not the count of people hidden.
 
 A hidden person keeps their level 0 line and their own FAMC and FAMS lines, and gains `1 NAME Private`. A hidden family keeps its level 0 line and its own HUSB, WIFE and CHIL lines. Nothing stays under those links, or under any family's link to a hidden person. Anything else goes, with all that's under it, if it's marked or points to a hidden person or a removed record. So does any other record that only removed lines lead to, such as a hidden person's photograph. A record that nothing pointed to stays. NOTES.md says what happens if a line that the file can't do without is marked.
 
@@ -75,11 +76,12 @@ These are proved for any input, on runs that finish. That a run never panics or 
   - Every person and family stays, with all their own links. A hidden record keeps nothing else.
   - Whatever is marked or has a dropped tag goes, with all that's under it. So does whatever points to a hidden person or a removed record. The only exceptions are people, families, their own links, the trailer, and the header's HEAD, GEDC, VERS, SCHMA and TAG lines.
   - A marked person or family is hidden. So is anyone born in YEAR or later who isn't dead. The dead are hidden only if they're marked.
+  - A family with a hidden partner is hidden. So is one with a `@VOID@` partner or none, unless it was found to be old.
   - `--drop` has no say in who is hidden, or in how many are counted as hidden. All of the above holds whatever is dropped.
   - With `--out`, the copy goes only to the library function that saves a new file. That this never replaces a file is tested, even when two runs save at once.
 
   Those rules are proved for what the program finds in the tree. **Finding it is only tested:** marks, deaths, dates, pointers, what a declared or ambiguous tag stands for, and the lines that `--drop CONT` removes. These are only tested too:
-  - Who else is hidden, such as someone with no dates, or a family with a hidden partner.
+  - Who else is hidden, such as someone with no dates, which families are old, and that no other family is hidden.
   - That a record goes if only removed lines lead to it, as a hidden person's photograph does.
   - That nothing more goes than the rules say, that the copy has no errors, and the total of people.
   - That `--drop` leaves the report the same and brings no line back, and when dropped SCHMA and TAG lines have to stay.

@@ -17,8 +17,9 @@ pub fn is_family(tree: Tree, id: Id) -> Bool {
   tree.node(id).parent is none and tree.kind(id) == :record_fam
 }
 
+// The line is a record's own link between a family and a partner, from either end.
 spec fn is_partner_link(tree: Tree, id: Id) -> Bool {
-  links.is_own_link(tree, id) and tree.kind_at(Int(id)) is some(:fam_husb | :fam_wife)
+  links.is_own_link(tree, id) and tree.kind_at(Int(id)) is some(:fams | :fam_husb | :fam_wife)
 }
 
 pub data Hidden { people: Selection, families: Selection }
@@ -69,22 +70,44 @@ pub fn find_hidden(tree: Tree, index: Records, marked: Selection, year: Year) ->
     }
   }
 
-  members = find_members(tree, index)
-  old_records = find_old(tree, members, year)
+  old_records = find_old(tree, find_members(tree, index), year)
   people = Selection.of(tree.outline, id => {
     is_person(tree, id) and (marked.has(id) or not (is_dead(tree, id) or old_records.has(id)))
   })
 
-  with_hidden_partner = Set.of(
-    members
-      .filter(member => member.role is :partner and people.has(member.person))
-      .map(member => member.family)
-  )
   families = Selection.of(tree.outline, id => {
-    is_family(tree, id) and (marked.has(id) or with_hidden_partner.has(id))
+    is_family(tree, id)
+      and (marked.has(id)
+        or has_hidden_partner(tree, index, people, id)
+        or (not old_records.has(id) and lacks_partner_record(tree, index, id)))
   })
 
   Hidden { people, families }
+}
+
+fn has_hidden_partner(tree: Tree, index: Records, people: Selection, family: Id) -> Bool {
+  claim result or every link in tree.node(family).children {
+    if is_partner_link(tree, link) and index.target(tree, link) is some(partner) {
+      not people.has(partner)
+    }
+  }
+
+  tree.node(family).children.any(id => {
+    links.own_role(tree, id) == :partner
+      and index.target(tree, id) is some(partner)
+      and people.has(partner)
+  })
+}
+
+// It has no partner, or one whose link leads nowhere, which in a tree with no errors is @VOID@.
+fn lacks_partner_record(tree: Tree, index: Records, family: Id) -> Bool {
+  claim result or any link in tree.node(family).children { is_partner_link(tree, link) }
+  claim result or every link in tree.node(family).children {
+    if is_partner_link(tree, link) { index.target(tree, link) is not none }
+  }
+
+  partners = tree.node(family).children.filter(id => links.own_role(tree, id) == :partner)
+  partners.is_empty() or partners.any(id => index.target(tree, id) is none)
 }
 
 data Member { family: Id, person: Id, role: Role }
@@ -125,8 +148,8 @@ fn says_when_or_where(tree: Tree, detail: Id) -> Bool {
   }
 }
 
-// Returns the old people, and the families that show their partners to be old. Age passes from a
-// child to their family, and from a family to its partners, but never down to a child.
+// Returns the old people, and the families that have an early event or an old child. Age passes
+// from a child to their family, and from a family to its partners, but never down to a child.
 fn find_old(tree: Tree, members: [Member], year: Year) -> Selection {
   proved require every member in members { tree.kind_at(Int(member.family)) == :record_fam }
   claim every id: Id, _ in tree.outline.nodes {

@@ -133,6 +133,31 @@ test "a marked family is hidden, and its partners needn't be" {
   expect hidden_in(line_of_descent("BIRT\n2 DATE 1900", "RESN PRIVACY")) == ["@F2@", "@I3@"]
 }
 
+// A family with these lines, and a dead person who's linked to it as `back` says.
+fn is_family_hidden(details: Str, back: Str) -> Bool {
+  declarations = declaring([("_SPOUSE", "FAM-WIFE")])
+  hidden_in("{declarations}\n0 @F1@ FAM\n{details}\n0 @I1@ INDI\n1 DEAT Y\n{back}").has("@F1@")
+}
+
+test "a @VOID@ partner hides a family that isn't old, under any tag and in either order" {
+  void = "1 {each("WIFE", "HUSB", "_SPOUSE")} @VOID@"
+  couple = each("1 HUSB @I1@\n{void}", "{void}\n1 HUSB @I1@")
+  expect is_family_hidden(couple, "1 FAMS @F1@\n1 BIRT\n2 DATE 1850")
+  expect is_family_hidden("{couple}\n1 MARR\n2 DATE {each("1920", "85")}", "1 FAMS @F1@")
+  expect not is_family_hidden("{couple}\n1 {each("MARR", "RESI")}\n2 DATE 1919", "1 FAMS @F1@")
+}
+
+test "only a family's own links are its partners" {
+  expect not is_family_hidden("1 HUSB @I1@\n1 MARR\n2 _SPOUSE @VOID@", "1 FAMS @F1@")
+  expect is_family_hidden("1 MARR\n2 _SPOUSE @I1@", "1 SEX F")
+}
+
+test "an old child shows a family with no partner, though marked, but a dead one doesn't" {
+  old_child = "1 FAMC @F1@\n1 CENS\n2 DATE 1911"
+  expect not is_family_hidden("1 CHIL @I1@", old_child + each("", "\n1 RESN PRIVACY"))
+  expect is_family_hidden("1 CHIL @I1@", each("1 FAMC @F1@", "{old_child}\n1 BIRT\n2 DATE 1980"))
+}
+
 test "someone who's their own ancestor isn't old for that" {
   cycle = "0 @F1@ FAM\n1 WIFE @I1@\n1 CHIL @I1@\n0 @I1@ INDI\n1 FAMS @F1@\n1 FAMC @F1@"
   expect hidden_in(cycle) == ["@F1@", "@I1@"]

@@ -39,6 +39,8 @@ test "a hidden person or family keeps just its own links, with nothing under the
 test "a visible family loses just what's under its link to a hidden child" {
   expect_changes("""
     0 @F1@ FAM
+    1 MARR
+    2 DATE 1919
     1 CHIL @I1@
     -2 PHRASE Sam
     1 CHIL @I2@
