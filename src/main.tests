@@ -172,6 +172,29 @@ test "a branch with no header or trailer is still checked, copied and saved" wit
   })
 }
 
+fn cut() -> Text { good().trim_suffix("0 TRLR\n") }
+
+test "a tree that's cut short replaces no file, but can be printed or saved anew" with scenarios {
+  input = each(cut(), "Dear Ann,\nIt begins with\n0 HEAD\nYours\n")
+  with_tool(() => {
+    write_file("cut.ged", input)
+    printed = run_command("cut.ged")
+    expect printed.exit_code == 1 and printed.stdout == "\u{FEFF}{input}"
+    expect printed.stderr.contains("may have been cut short")
+    for out in ["good.ged", "cut.ged"] {
+      result = run_command("cut.ged -o {out}")
+      expect read_file("good.ged") == good() and read_file("cut.ged") == input
+      expect result == CommandResult {
+        exit_code: 3,
+        stderr: "{printed.stderr}gedcheck: the copy wasn't written: \"{out}\": it already exists\n",
+      }
+    }
+
+    expect run_command("cut.ged -o new.ged") == CommandResult { ..printed, stdout: "" }
+    expect read_file("new.ged") == printed.stdout
+  })
+}
+
 test "whatever fails, a tree that's cleaned in place is the old one or the new one" with scenarios {
   with_tool(() => check_all_or_nothing("good.ged -o good.ged"))
 }
