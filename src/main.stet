@@ -152,6 +152,11 @@ fn run(options: Options) -> u8 {
     any gedcom.process(checked, _, _) returned _ { syntax.is_tree(checked) }
   }
 
+  // No other call can replace a file, and this one names a file only if the input has its end.
+  claim before save_or_print(out, _) {
+    out is none or any gedcom.process(checked, _, _) returned _ { syntax.has_trailer(checked) }
+  }
+
   input = io.reader_or_stdin(options.file?.path()).read_all() catch e {
     return io.report(2, "gedcheck: {e}")
   }

@@ -195,6 +195,23 @@ test "a tree that's cut short replaces no file, but can be printed or saved anew
   })
 }
 
+test "wherever a tree is cut, it replaces a file only if it isn't reported as cut" with scenarios {
+  with_tool(() => {
+    whole = tree("0 @I1@ INDI\n1 _X\n2 TRLR\n1 SEX may have been cut short")
+    for size in "0 HEAD".size..=whole.size {
+      write_file("good.ged", good())
+      result = run_command("-o good.ged", input: whole[..size])
+      if size < whole.trim_end().size {
+        expect result.stderr.contains("no 0 TRLR at its end")
+        expect read_file("good.ged") == good() and result.exit_code == 3
+      } else {
+        expect not result.stderr.contains("no 0 TRLR at its end")
+        expect read_file("good.ged") == "\u{FEFF}{whole}" and result.exit_code == 1
+      }
+    }
+  })
+}
+
 test "whatever fails, a tree that's cleaned in place is the old one or the new one" with scenarios {
   with_tool(() => check_all_or_nothing("good.ged -o good.ged"))
 }

@@ -87,6 +87,13 @@ pub spec fn is_tree(file: [u8]) -> Bool {
   }
 }
 
+// Some line at level 0 is a trailer.
+pub spec fn has_trailer(file: [u8]) -> Bool {
+  any line in lines_of(file) {
+    fields_of(line) is some(fields) and fields.level == 0 and fields.tag == "TRLR"
+  }
+}
+
 // An id may be misspelled, but it has something between two @ signs.
 pub spec fn is_header_or_record(fields: Fields) -> Bool {
   has_id = fields.xref is some(xref) and xref.size > 2 and xref.ends_with("@")
