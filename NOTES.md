@@ -5,6 +5,7 @@
 - **What does `--drop CONT` leave out?** Half of a value would break rule 3, so a line that has a CONT goes whole, with all that's under it. The tag could be refused instead.
 - **Does `--drop _MEMO` remove NOTE lines, if _MEMO is declared as NOTE?** No, only the _MEMO lines, while `--drop NOTE` removes both. It could instead remove both too.
 - **Is a PLAC blank if it has only a tab, a no-break space or a `?`?** No. Only plain spaces and commas are blank, so any of those under DEAT, BURI or CREM makes someone dead, and shares them. Other kinds of space could be blank too.
+- **Should a tree replace a file if it has a `0 TRLR`, but not at its end?** It does, since that's another error than being cut short. So does a letter that quotes both `0 HEAD` and `0 TRLR`, or two joined trees of which the second is cut. Those could be refused too.
 
 ## Rules that must always hold
 1. Every one-way family link is reported, with both records named, and a two-way link never is.
@@ -22,6 +23,7 @@
 13. With `--private`, a tree that has errors gets no copy, and `--out` never replaces a file.
 14. Dropping a tag never changes who is hidden, and never brings back a line that `--private` alone leaves out.
 15. A private copy has no line of mine with a dropped tag, and nothing that was under one, unless rule 11 needs it.
+16. An input that's reported as perhaps cut short never changes a file that already exists.
 
 ## Other rules
 The owner has settled these:
@@ -48,7 +50,8 @@ The rest:
 - A layout warning is given once for the file, and a warning about an extension tag once for each parent tag, with a count of the other lines.
 - A missing byte-order mark, or a missing line ending at the end of the file, is added with no warning.
 - Years BCE are leap years as if the calendar's rule had always held, so 1 BCE is one.
-- Without `--private`, `--out` may name the input, which is then replaced by its copy.
+- Without `--private`, `--out` may name the input, which is then replaced by its copy, unless it may have been cut short.
+- For a tree that may have been cut short, as for a private copy, anything takes a name: a link that leads nowhere, a named pipe, or a device such as `/dev/stdout`.
 - A file isn't text if it has a NUL byte, and begins with neither a byte-order mark nor a level of 0.
 - A level's leading zeros are dropped only if it's below 10 and has a standard or an extension tag after it. Any other such line may be wrapped text, as `01097 Dresden` is, so it counts as unreadable and is copied as it is.
 - If an extension tag is declared as several structures, it's a record at level 0, and otherwise the one that the standard has under that parent. If that leaves a choice, or one of them is unfamiliar and could be there too, it's a warning, and the tag is treated as unfamiliar, so it isn't a link.

@@ -23,6 +23,8 @@ Without `--private`, the copy is the same lines in the same order, with a byte-o
 
 A file gets one error and no copy if it's in UTF-16, if it isn't text, as a GEDZIP archive isn't, if its header names another major version, such as 5.5.1, or if it isn't a tree. A tree has a readable line at level 0 with the tag HEAD or with an id, which an empty file or a letter doesn't. When there's no copy, the file that `--out` names is neither made nor changed.
 
+A tree with no `0 TRLR` is reported as perhaps cut short, and never replaces a file, even itself. If the name that `--out` gives is taken, it says `already exists` and exits with 3. Its copy can still be printed, or saved under a new name, with exit code 1. A tree that has only other errors does replace a file.
+
 ## A private copy
 `--private YEAR`, with a YEAR from 1 to 9999, leaves out the living and all that's marked. Only this option lets a copy lose lines. The whole input is checked and judged, and a tag that's declared as a standard one counts as that one.
 
@@ -88,6 +90,7 @@ These are proved for any input, on runs that finish. That a run never panics or 
 
   The tests compare generated trees against a plain model. They also mark each line of a full sample in turn, and drop each of its tags.
 - **An input that isn't a tree** never makes or changes a file.
+- **A tree that's cut short,** so that no line at level 0 is a TRLR, goes with `--out` only to the library function that saves a new file. That this never replaces a file is only tested, and so is that just those trees are reported as cut short.
 - **The command,** given valid options, checks all of the named file or of standard input, and passes each finding to standard error. Unless it can't read the input or write the copy, it exits with 0 if it found no errors and with 1 if it found any. With 0 or 1, and neither `--check` nor `--out`, standard output is exactly the copy, if there is one. With `--out`, the whole copy, however long, is handed to the library function that saves the file. That the file then holds just the copy is only tested, and so are how a finding is laid out, the order of the findings, and the meaning of the options.
 
 **That a valid family is never an error is only tested,** apart from its links. test/grammar.txt has the standard's structures a second time, and the tests try each of its rules: once, twice, left out if it's required, and with valid and invalid values. They also compare generated families, with every kind of link, against a plain model.

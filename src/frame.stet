@@ -68,6 +68,21 @@ pub fn header(outline: Outline) -> read Node? {
 
 fn is_top(node: Node, tag: Str) -> Bool { node.parent is none and node.line.tag == tag }
 
+// The outline lacks a trailer just when its file does.
+pub proof fn trailer_is_found(input: [u8], entries: [Entry], outline: Outline) {
+  require lines.are_entries_of(entries, syntax.lines_of(input)), outline.nests(entries)
+  claim syntax.has_trailer(input)
+    == any node in outline.nodes { node.parent is none and node.line.tag == "TRLR" }
+
+  prove syntax.has_trailer(input) == any entry in entries {
+    entry.content is :line(line) and line.level == 0 and line.tag == "TRLR"
+  }
+}
+
+pub fn is_cut_short(outline: Outline) -> Bool {
+  not outline.nodes.any(node => is_top(node, "TRLR"))
+}
+
 pub fn check(outline: Outline, edit report: Report) {
   claim report.keeps(old report)
   claim if fails { has_other_version(outline) }
@@ -89,7 +104,7 @@ pub fn check(outline: Outline, edit report: Report) {
     }
   }
 
-  if not records.any(record => is_top(record, "TRLR")) {
+  if is_cut_short(outline) {
     line = outline.nodes.last()?.number else 1
     report.error(line, "the file has no 0 TRLR at its end, so it may have been cut short")
   }

@@ -14,7 +14,12 @@ import ./syntax
 import ./values
 
 // A file in another format has no copy, and a tree with errors has no private one.
-pub data Outcome { report: Report, clean_copy: List<u8>?, hiding: Hiding? = none }
+pub data Outcome {
+  report: Report,
+  clean_copy: List<u8>?,
+  hiding: Hiding? = none,
+  is_cut_short: Bool = false,  // The report says that the tree has no trailer.
+}
 
 // What came of asking for a tree's private copy.
 pub type Hiding = done(Headcount) | stopped_by_errors
@@ -80,6 +85,8 @@ pub fn process(input: [u8], private: Year? = none, dropped_tags: [Tag] = []) -> 
     is_private_copy(input, year, dropped_tags, private_copy)
   }
 
+  claim if result.clean_copy is not none { result.is_cut_short != syntax.has_trailer(input) }
+
   // An error could hide the wrong lines.
   claim if private is not none { (result.clean_copy is none) == result.report.has_errors() }
 
@@ -116,6 +123,7 @@ fn check_and_copy(input: [u8], private: Year?, dropped_tags: [Tag]) -> Outcome {
   }
 
   claim if succeeds { is_report_on(input, result.report) }
+  claim if succeeds { result.is_cut_short != syntax.has_trailer(input) }
   claim if fails { is_other_format(input) }
   claim if frame.is_utf16(input) or frame.is_binary(input) or not syntax.is_tree(input) { fails }
 
@@ -131,13 +139,15 @@ fn check_and_copy(input: [u8], private: Year?, dropped_tags: [Tag]) -> Outcome {
   )
 
   (tree, index) = check(entries, edit report)
-  year = private else return Outcome { report, clean_copy: lines.print(entries) }
+  proof frame.trailer_is_found(input, entries, tree.outline)
+  is_cut_short = frame.is_cut_short(tree.outline)
+  year = private else return Outcome { report, clean_copy: lines.print(entries), is_cut_short }
   if report.has_errors() {
-    return Outcome { report, clean_copy: none, hiding: :stopped_by_errors }
+    return Outcome { report, clean_copy: none, hiding: :stopped_by_errors, is_cut_short }
   }
 
   (kept, headcount) = privacy.hide(entries, tree, index, year, dropped_tags)
-  Outcome { report, clean_copy: lines.print(kept), hiding: :done(headcount) }
+  Outcome { report, clean_copy: lines.print(kept), hiding: :done(headcount), is_cut_short }
 }
 
 fn check(entries: [Entry], edit report: Report) -> (Tree, Records) {

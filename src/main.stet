@@ -49,18 +49,18 @@ fn print_report(file_name: Str, report: Report, hiding: Hiding?) {
   if hiding is some(outcome) { io.print_error("{name}: {outcome.summary()}") }
 }
 
-// A private copy never replaces a file, which might be the only full tree.
-fn write_copy(out: Path?, clean_copy: [u8], is_private: Bool) {
+// A copy of only part of a tree never replaces a file, which might be the only full one.
+fn write_copy(out: Path?, clean_copy: [u8], is_partial: Bool) {
   claim if succeeds and out is none { io.printed() == clean_copy }
   claim never uses files except [io.save_new, save_or_print]
   claim before save_or_print(to, bytes) {
-    to == out and bytes == clean_copy and (out is none or not is_private)
+    to == out and bytes == clean_copy and (out is none or not is_partial)
   }
 
-  claim before io.save_new(to, bytes, _) { out == to and bytes == clean_copy and is_private }
+  claim before io.save_new(to, bytes, _) { out == to and bytes == clean_copy and is_partial }
   claim if succeeds { save_or_print returned _ or io.save_new returned _ }
 
-  if is_private and out is some(path) {
+  if is_partial and out is some(path) {
     io.save_new(path, clean_copy)
   } else {
     save_or_print(out, clean_copy)
@@ -135,11 +135,13 @@ fn run(options: Options) -> u8 {
 
   // Its copy is written once, to where the options say, or else the exit code says that it wasn't.
   claim write_copy.calls.size <= 1
-  claim before write_copy(out, written, is_private) {
+  claim before write_copy(out, written, is_partial) {
     not options.check
-      and is_private == (options.private is not none)
       and out == options.out?.path()
-      and any gedcom.process(_, _, _) returned checked { checked.clean_copy == written }
+      and any gedcom.process(_, _, _) returned checked {
+        checked.clean_copy == written
+          and is_partial == (options.private is not none or checked.is_cut_short)
+      }
   }
 
   claim if result <= 1 and not options.check {
@@ -164,7 +166,8 @@ fn run(options: Options) -> u8 {
   outcome = gedcom.process(input, options.private, options.drop)
   print_report(options.file?.text() else "-", outcome.report, outcome.hiding)
   if not options.check and outcome.clean_copy is some(clean_copy) {
-    write_copy(options.out?.path(), clean_copy, options.private is not none) catch e {
+    is_partial = options.private is not none or outcome.is_cut_short
+    write_copy(options.out?.path(), clean_copy, is_partial) catch e {
       return io.report(3, "gedcheck: the copy wasn't written: {e}")
     }
   }

@@ -102,8 +102,9 @@ test "a tree that's cleaned in place has all that would be printed, and reads ba
 }
 
 test "--out saves just the copy, whatever its bytes" (value: [u8], line: [u8]) with scenarios {
-  file = concat(["0 HEAD\n1 NOTE ", value, "\n", line])
   out = each("new.ged", "longer.ged", "tree.ged")
+  trailer = if out == "new.ged" { "" } else { "0 TRLR\n" }  // Replacing a file takes one.
+  file = concat(["0 HEAD\n", trailer, "1 NOTE ", value, "\n", line])
   with_tool(() => {
     write_file("tree.ged", file)
     write_file("longer.ged", concat([file, good()]))
@@ -167,8 +168,8 @@ test "a branch with no header or trailer is still checked, copied and saved" wit
     result = run_command("", input: branch)
     expect result.exit_code == 1 and result.stdout == "\u{FEFF}{branch}"
     expect result.stderr.contains("-:3: error: one-way link")
-    expect run_command("-o good.ged", input: branch).exit_code == 1
-    expect read_file("good.ged") == result.stdout
+    expect run_command("-o new.ged", input: branch).exit_code == 1
+    expect read_file("new.ged") == result.stdout
   })
 }
 
@@ -214,6 +215,22 @@ test "wherever a tree is cut, it replaces a file only if it isn't reported as cu
 
 test "whatever fails, a tree that's cleaned in place is the old one or the new one" with scenarios {
   with_tool(() => check_all_or_nothing("good.ged -o good.ged"))
+}
+
+test "whatever fails, a tree that's cut short is saved whole or not at all" with scenarios {
+  with_tool(() => {
+    write_file("cut.ged", cut())
+    check_all_or_nothing("cut.ged -o new.ged")
+  })
+}
+
+test "a tree that's cut short doesn't replace one that's saved at the same time" with scenarios {
+  with_tool(() => {
+    write_file("cut.ged", cut())
+
+    // A save that may replace a file doesn't wait for one that may not. It exits with 3 as busy.
+    check_concurrent("cut.ged -o new.ged", "good.ged -o new.ged", busy: ["it's busy"])
+  })
 }
 
 test "a reader that goes away ends the tool with 141" with scenarios {
@@ -262,6 +279,14 @@ test "a tree with errors gets no private copy" with scenarios {
         == CommandResult { exit_code: 1, stderr }
       expect read_file("good.ged") == good() and read_file("new.ged") is none
     }
+  })
+}
+
+test "a tree that's cut short gets no private copy, even if the name is taken" with scenarios {
+  with_tool(() => {
+    result = run_command("--private 1920 -o good.ged", input: cut())
+    expect result.exit_code == 1 and read_file("good.ged") == good()
+    expect result.stderr.ends_with("\n-: no private copy until the errors are mended\n")
   })
 }
 

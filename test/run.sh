@@ -33,9 +33,11 @@ cmp out saved.ged
 expect_exit 1 "$PROGRAM" -o new.ged < /dev/null
 [ ! -e new.ged ] || { echo 'an empty input made a file'; exit 1; }
 
-# A private copy is saved only under a new name, and never through a link.
+# A private copy, or a tree that's cut short, is saved only under a new name, and never through a
+# link.
 expect_exit 0 "$PROGRAM" --private 1920 in.ged -o private.ged
 cmp expected private.ged
+head -n 3 in.ged > cut.ged
 cp in.ged before.ged
 ln -s in.ged link.ged
 ln -s nowhere.ged dangling.ged
@@ -43,9 +45,11 @@ mkdir folder
 for taken in in.ged link.ged dangling.ged folder; do
   expect_exit 3 "$PROGRAM" --private 1920 in.ged -o "$taken"
   expect_text err 'already exists'
+  expect_exit 3 "$PROGRAM" cut.ged -o "$taken"
+  expect_text err 'already exists'
 done
 cmp before.ged in.ged
-[ ! -e nowhere.ged ] || { echo 'a private copy was saved through a link'; exit 1; }
+[ ! -e nowhere.ged ] || { echo 'a copy was saved through a link'; exit 1; }
 
 expect_exit 2 "$PROGRAM" missing
 expect_text err 'no such file or folder'
