@@ -195,6 +195,16 @@ test "a tag is still ambiguous where two of its meanings could be" {
     == ["8: warning: _X under INDI could mean more than one of its declarations"]
 }
 
+test "a tag with two unfamiliar URIs is ambiguous, and is still unfamiliar" {
+  declarations = ["_X https://example.org/a"[..], "_X https://example.org/b"]
+  for person in ["1 _X y", "1 _X y\n2 DATE last spring"] {
+    file = declaring(declarations, person)
+    expect problems(file)
+      == ["8: warning: _X under INDI could mean more than one of its declarations"]
+    expect copy_of(file) == file.bytes
+  }
+}
+
 test "a link that's declared after a repeated and a malformed declaration is checked" {
   file = declaring(
     ["_A https://example.org/a", "_A https://example.org/a", "_B", "_PARTNER {standard}/FAMS"],
