@@ -205,6 +205,26 @@ test "a tag with two unfamiliar URIs is ambiguous, and is still unfamiliar" {
   }
 }
 
+// Each line uses _X in one way. Each of its terms could be meant there, and none is at home there.
+table Usage | line: Str                | terms: Str {
+  structure | "1 _X"                   | "AGE DATE"
+  value     | "1 SEX _X"               | "enum-BIRTH enum-ADOPTED AGE DATE"
+  date_word | "1 BIRT\n2 DATE _X 1700" | "cal-JULIAN cal-HEBREW month-JAN"
+}
+
+test "a tag is ambiguous just when it has two different URIs that fit its use" {
+  usage = each(Usage.all)
+  uris = "{usage.terms} later".words().map(term => "{standard}/{term}") + ["urn:a", "urn:b"]
+  for one in uris {
+    for other in uris {
+      found = problems(declaring(["_X {one}", "_X {other}"], usage.line))
+      expect found.count(
+        problem => problem.ends_with("could mean more than one of its declarations")
+      ) == if one == other { 0 } else { 1 }
+    }
+  }
+}
+
 test "a link that's declared after a repeated and a malformed declaration is checked" {
   file = declaring(
     ["_A https://example.org/a", "_A https://example.org/a", "_B", "_PARTNER {standard}/FAMS"],
