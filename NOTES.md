@@ -55,6 +55,7 @@ The rest:
 - A file isn't text if it has a NUL byte, and begins with neither a byte-order mark nor a level of 0.
 - A level's leading zeros are dropped only if it's below 10 and has a standard or an extension tag after it. Any other such line may be wrapped text, as `01097 Dresden` is, so it counts as unreadable and is copied as it is.
 - If an extension tag is declared as several structures, it's a record at level 0, and otherwise the one that the standard has under that parent. If that leaves a choice, or one of them is unfamiliar and could be there too, it's a warning, and the tag is treated as unfamiliar, so it isn't a link.
+- Two different URIs are two meanings, even if both are unfamiliar or both are standard values, such as enum-BIRTH and enum-ADOPTED. So a value or a word in a date that could be either gets that warning too.
 
 With `--private`:
 - A range's latest year is the later of its two, even if it runs backward. If either end is in an unfamiliar calendar, it isn't early.

@@ -50,7 +50,7 @@ A dropped tag never breaks the tree or cuts a value short. People, families, the
 - **Structures:** the header, the trailer and all seven kinds of record, with each tag's place, and which are required or can't be repeated.
 - **Pointers:** each leads to a record of the right kind, or is `@VOID@`. FAMS and HUSB or WIFE answer each other, and so do FAMC and CHIL. Nobody's sex, or number of parents or families, comes into it.
 - **Values:** dates in the Gregorian, Julian, Hebrew and French calendars, times, ages, names, numbers, coordinates and enumerations.
-- **Extensions:** a tag has to be used as what the header's SCHMA declares it to be. One that's declared with the URI of a standard structure, calendar or month follows that one's rules, even as a family link. An unfamiliar one may hold anything, standard tags included, but its pointers have to lead somewhere.
+- **Extensions:** a tag has to be used as what the header's SCHMA declares it to be. One that's declared with the URI of a standard structure, calendar or month follows that one's rules, even as a family link. An unfamiliar one may hold anything, standard tags included, but its pointers have to lead somewhere. A tag that's declared with two different unfamiliar URIs is ambiguous, and is still treated as unfamiliar.
 
 These are only warnings: layout that the copy mends; an empty structure; a range that runs backward; a later 7.x version; an extension tag that's undeclared, ambiguous, declared twice or standing in for a standard tag; two HUSB or two WIFE lines; an event that names several families, or one that doesn't list the child; and a one-way link that an extension has put in a new place.
 

@@ -40,7 +40,8 @@ pub fn Site.is_home_of(self, kind: Kind) -> Bool {
   }
 }
 
-// A tag may be declared with several URIs, if its place shows which one is meant.
+// A tag may be declared with several URIs, if its place shows which one is meant. It has a meaning
+// for each, even if they look alike here, as two unfamiliar ones do.
 pub type Schema { by_tag: Map<Text, List<Meaning>>, tags_and_uris: Set<(Text, Text)> }
 
 // A malformed declaration declares nothing, and is reported with the other values. One that's
@@ -60,7 +61,7 @@ pub fn read(outline: Outline, edit report: Report) -> Schema {
     }
 
     schema.tags_and_uris.add((tag, uri))
-    schema.by_tag.get_or_insert(tag, []).push_unique(meaning_of(uri))
+    schema.by_tag.get_or_insert(tag, []).push(meaning_of(uri))
   }
 
   schema
