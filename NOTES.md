@@ -24,6 +24,7 @@
 14. Dropping a tag never changes who is hidden, and never brings back a line that `--private` alone leaves out.
 15. A private copy has no line of mine with a dropped tag, and nothing that was under one, unless rule 11 needs it.
 16. An input that's reported as perhaps cut short never changes a file that already exists.
+17. The rules on short years, blank deaths and partners with no record only take lines out of a private copy, and never bring one of mine back.
 
 ## Other rules
 The owner has settled these:
