@@ -1,9 +1,6 @@
 # Notes
 
 ## Open questions about the spec
-- **What if `--drop` names a line that a private copy can't do without?** Rule 11 comes first, and it's treated as a marked line is. People, families and their own links stay, and so do the trailer and the header's HEAD, GEDC and VERS, with nothing else under them. So `--drop INDI` leaves each person bare and removes other pointers to them, and `--drop FAMC` removes an adoption's FAMC, but not a child's own. The header's SCHMA and TAG lines stay only if the tree needs a declaration for a record, an own link, a required line or a date, even one that's hidden. Any other line goes, and takes with it a parent that can't be without it, so `--drop NAME` removes each SUBM and REPO record. Such tags could be refused instead.
-- **What does `--drop CONT` leave out?** Half of a value would break rule 3, so a line that has a CONT goes whole, with all that's under it. The tag could be refused instead.
-- **Does `--drop _MEMO` remove NOTE lines, if _MEMO is declared as NOTE?** No, only the _MEMO lines, while `--drop NOTE` removes both. It could instead remove both too.
 - **Is a PLAC blank if it has only a tab, a no-break space or a `?`?** No. Only plain spaces and commas are blank, so any of those under DEAT, BURI or CREM makes someone dead, and shares them. Other kinds of space could be blank too.
 - **Should a tree replace a file if it has a `0 TRLR`, but not at its end?** It does, since that's another error than being cut short. So does a letter that quotes both `0 HEAD` and `0 TRLR`, or two joined trees of which the second is cut. Those could be refused too.
 
@@ -40,6 +37,9 @@ The owner has settled these:
 - A declaration that has a CONT or an id is an error, and is ignored if its tag has a sound declaration. Otherwise it still counts, so that its links are checked, and two such declarations of one tag can make it ambiguous.
 - A marked line that a private copy can't do without stays, with nothing else under it, if it's a person's or a family's own link, or the header's HEAD, GEDC, VERS, SCHMA or TAG. Any other goes, and takes with it a parent that can't be without it, as an OBJE record can't be without a FILE.
 - Inside an unfamiliar extension a RESN isn't checked, so there `privacy` in lower case is a mark, and so is any RESN that has a CONT.
+- If `--drop` names a line that a private copy can't do without, rule 11 comes first, and it's treated as a marked line is. People, families and their own links stay, and so do the trailer and the header's HEAD, GEDC and VERS, with nothing else under them. So `--drop INDI` leaves each person bare and removes other pointers to them, and `--drop FAMC` removes an adoption's FAMC, but not a child's own. The header's SCHMA and TAG lines stay only if the tree needs a declaration for a record, an own link, a required line or a date, even one that's hidden. Any other line goes, and takes with it a parent that can't be without it, so `--drop NAME` removes each SUBM and REPO record.
+- `--drop CONT` removes the whole of a line that has a CONT, with all that's under it, since half of a value would break rule 3.
+- If _MEMO is declared as NOTE, `--drop _MEMO` removes only the _MEMO lines, while `--drop NOTE` removes both.
 
 The rest:
 - If two records share an id, that's an error, and pointers lead to the first.
