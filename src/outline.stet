@@ -57,6 +57,7 @@ pub fn build(entries: [Entry], edit report: Report) -> Outline {
       every earlier in 0..later { outline.nodes[earlier].number < outline.nodes[later].number }
     }
 
+    // Each structure so far is under the parent that the levels give it.
     invariant every node in outline.nodes { is_in_place(outline.nodes, entries, node) }
     invariant if is_skipping { at > 0 and not is_placed(outline.nodes, entries[at - 1]) }
 
