@@ -82,7 +82,7 @@ These are proved for any input, on runs that finish. That a run never panics or 
   - `--drop` has no say in who is hidden, or in how many are counted as hidden. All of the above holds whatever is dropped.
   - With `--out`, the copy goes only to the library function that saves a new file. That this never replaces a file is tested, even when two runs save at once.
 
-  Those rules are proved for what the program finds in the tree. **Finding it is only tested:** marks, deaths, dates, pointers, what a declared or ambiguous tag stands for, and the lines that `--drop CONT` removes. These are only tested too:
+  Those rules are proved for what the program finds in the tree. **Finding it is only tested:** marks, deaths, dates, pointers, a family's partners, what a declared or ambiguous tag stands for, and the lines that `--drop CONT` removes. These are only tested too:
   - Who else is hidden, such as someone with no dates, which families are old, and that no other family is hidden.
   - That a record goes if only removed lines lead to it, as a hidden person's photograph does.
   - That nothing more goes than the rules say, that the copy has no errors, and the total of people.

@@ -51,8 +51,8 @@ pub fn find_hidden(tree: Tree, index: Records, marked: Selection, year: Year) ->
     if result.people.has(id) and is_dead(tree, id) { marked.has(id) }
   }
 
-  // A family would give away a partner who may be alive. So one that's shown has
-  // no hidden partner, and unless it's old, it has a partner and each of them has a record.
+  // A family would give away a partner who may be alive. So one that's shown has no hidden partner,
+  // and unless it's old, it has a partner and each of them has a record.
   claim any find_old(_, _, _) returned aged {
     every family: Id, node in tree.outline.nodes {
       if is_family(tree, family) and not result.families.has(family) {
