@@ -58,6 +58,10 @@ After a bad line, checking goes on. A line with no level is passed over. If a li
 
 A readable level is always believed, even in `1 @I2@ INDI` or in wrapped text such as `0 children`. Such a line is an error, and the findings on links near it can be wrong or missing until it's mended.
 
+## Limits
+- Only plain spaces and commas are blank, so a death's PLAC that has just a `?`, a tab or a no-break space makes someone dead.
+- A `0 TRLR` anywhere in a tree lets it replace a file. So a letter that quotes both `0 HEAD` and `0 TRLR` can, and so can two joined trees of which the second is cut short.
+
 ## What's left out
 - GEDZIP archives, other versions of GEDCOM, and any extension's own rules. No URI is fetched.
 - File paths, e-mail and web addresses, identifiers, HTML in notes, CROP's bounds and whether a place fits its FORM. Language tags, media types and URIs are checked only for their rough shape.
