@@ -60,6 +60,43 @@ test "a one-way link is printed, in line order, and the copy is saved" with scen
   })
 }
 
+test "two wives, an adoption and vague dates are copied, with no error" with scenarios {
+  file = tree("""
+    0 @I1@ INDI
+    1 NAME Ann /Ng/
+    1 SEX F
+    1 BIRT
+    2 DATE ABT 1950
+    2 _WEATHER Snow
+    1 FAMS @F1@
+    0 @I2@ INDI
+    1 NAME Mary /Hale/
+    1 SEX F
+    1 BIRT
+    2 DATE BET 1948 AND 1952
+    1 FAMS @F1@
+    0 @I3@ INDI
+    1 NAME Sam /Ng/
+    1 ADOP
+    2 FAMC @F1@
+    3 ADOP BOTH
+    1 FAMC @F1@
+    2 PEDI ADOPTED
+    1 FAMC @F2@
+    0 @F1@ FAM
+    1 WIFE @I1@
+    1 WIFE @I2@
+    1 CHIL @I3@
+    0 @F2@ FAM
+    1 CHIL @I3@
+    """)
+  with_tool(() => {
+    result = run_command("", input: file.replace("\n", "\r\n"))
+    expect result.exit_code == 0 and result.stdout == "\u{FEFF}{file}"
+    expect result.stderr.ends_with("\n-: 0 errors, 2 warnings\n")
+  })
+}
+
 test "a missing file or a wrong option makes the exit code 2" with scenarios {
   with_tool(() => {
     expect run_command("x")
@@ -213,6 +250,16 @@ test "wherever a tree is cut, it replaces a file only if it isn't reported as cu
   })
 }
 
+test "a tree whose trailer isn't at its end still replaces a file" with scenarios {
+  with_tool(() => {
+    joined = "{good()}0 @I2@ INDI\n1 NAME Jo /Ng/\n"
+    result = run_command("-o good.ged", input: joined)
+    expect result.exit_code == 1 and result.stdout == ""
+    expect result.stderr.contains("-:6: error: TRLR can only be at the end of the file")
+    expect read_file("good.ged") == "\u{FEFF}{joined}"
+  })
+}
+
 test "whatever fails, a tree that's cleaned in place is the old one or the new one" with scenarios {
   with_tool(() => check_all_or_nothing("good.ged -o good.ged"))
 }
@@ -304,6 +351,16 @@ test "--private changes nothing for a file that's refused" with scenarios {
   with_tool(() => {
     expect run_command("--private 1920 -o new.ged", input: input) == run_command("", input: input)
     expect read_file("new.ged") is none
+  })
+}
+
+test "a tree in another version gets one error, and no word of a private copy" with scenarios {
+  with_tool(() => {
+    expect run_command("--private 1920", input: good().replace("7.0", "5.5.1")) == CommandResult {
+      exit_code: 1,
+      stderr: "-:3: error: this is GEDCOM 5.5.1, and only 7.0 can be checked\n"
+        + "-: 1 error, 0 warnings\n",
+    }
   })
 }
 

@@ -474,3 +474,91 @@ test "a family whose partner has no record is hidden, unless it's old" {
     -1 TITL Mary's marriage certificate
     """)
 }
+
+test "a time or a map doesn't fill in a blank death, but a CONT or a question mark does" {
+  expect_example(2, 4, """
+    0 @I1@ INDI
+    +1 NAME Private
+    -1 NAME Sam /Ng/
+    -1 BIRT
+    -2 DATE 1990
+    -1 DEAT
+    -2 DATE
+    -3 TIME 00:00
+    0 @I2@ INDI
+    1 NAME Al /Ng/
+    1 DEAT
+    2 PLAC , ,
+    3 CONT York
+    0 @I3@ INDI
+    1 NAME Jo /Ng/
+    1 DEAT
+    2 PLAC ?
+    0 @I4@ INDI
+    +1 NAME Private
+    -1 NAME Eve /Ng/
+    -1 BURI
+    -2 PLAC ,
+    -3 MAP
+    -4 LATI N0
+    -4 LONG E0
+    """)
+}
+
+test "several dropped tags break no link, and leave no half of a value" {
+  expect_example(
+    0,
+    2,
+    """
+      -1 SCHMA
+      -2 TAG _FARM https://example.org/farm
+      0 @I1@ INDI
+      1 NAME Tom /Ng/
+      1 DEAT Y
+      -1 EVEN Trial
+      -2 TYPE Fraud
+      1 ADOP Y
+      -2 FAMC @F1@
+      1 FAMC @F1@
+      -2 PEDI ADOPTED
+      -1 NOTE He was a bigamist,
+      -2 CONT his enemies said.
+      1 _FARM Hill Top
+      0 @I2@ INDI
+      1 DEAT Y
+      1 FAMS @F1@
+      0 @F1@ FAM
+      1 WIFE @I2@
+      1 CHIL @I1@
+      """,
+    dropping: ["TYPE", "FAMC", "CONT", "SCHMA"],
+  )
+}
+
+test "an ambiguous tag may be a mark or a dropped tag, but an unfamiliar value isn't a mark" {
+  expect_example(
+    1,
+    2,
+    """
+      1 SCHMA
+      2 TAG _SECRET https://gedcom.io/terms/v7/enum-PRIVACY
+      2 TAG _RULE https://gedcom.io/terms/v7/RESN
+      2 TAG _RULE https://example.org/rule
+      2 TAG _MEMO https://gedcom.io/terms/v7/NOTE
+      2 TAG _MEMO https://example.org/memo
+      2 TAG _HUSH https://example.org/hush
+      0 @I1@ INDI
+      +1 NAME Private
+      -1 RESN _SECRET
+      -1 DEAT Y
+      0 @I2@ INDI
+      1 DEAT Y
+      -1 OCCU Spy
+      -2 _RULE PRIVACY
+      -1 _MEMO Ask Mary
+      1 OCCU Weaver
+      2 RESN _HUSH
+      """,
+    dropping: ["NOTE"],
+  )
+}

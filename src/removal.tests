@@ -353,6 +353,7 @@ test "dropped declarations stay, if a record, a link, a required line or a date 
     ("_KIND", "TYPE"),
     ("_TONGUE", "LANG"),
     ("_THAW", "month-MAR"),
+    ("_OLD", "cal-JULIAN"),
   ])
   needy = each(
     "1 SOUR @S1@\n0 @S1@ _BOOK",
@@ -360,6 +361,8 @@ test "dropped declarations stay, if a record, a link, a required line or a date 
     "1 EVEN Trial\n2 _KIND Fraud",
     "1 NOTE Hello\n2 TRAN Hallo\n3 _TONGUE nl",
     "1 BIRT\n2 DATE _THAW 1900",
+    "1 NO MARR\n2 DATE TO _OLD 1700",
+    "1 CHAN\n2 DATE 6 _THAW 2020",
   )
   expect_changes("{declarations}\n0 @I1@ INDI\n1 DEAT Y\n{needy}", dropping: [
     each("HEAD", "SCHMA", "TAG"),
