@@ -210,6 +210,20 @@ const top_by_tag: Map<Text, Kind> =
 
 pub fn shape(kind: Kind) -> read Shape { shapes[Int(kind)] }
 
+// A structure has to have a child of one of these kinds.
+pub data Need { any_of: List<Kind> }
+
+fn needs_of(kind: Kind) -> List<Need> {
+  required = shape_of(kind).required.map(child => Need { any_of: [child] })
+  if kind is :note_tran { required + [Need { any_of: [:mime, :lang] }] } else { required }
+}
+
+const needs_by_kind: List<List<Need>> = Kind.all.map(needs_of)
+
+pub fn needs(kind: Kind) -> [Need] { needs_by_kind[Int(kind)] }
+
+pub fn Need.is_met_by(self, child: Kind?) -> Bool { child is some(kind) and @any_of.has(kind) }
+
 // Returns what a standard tag means under this parent, or at level 0 if there's no parent.
 pub fn kind_of(tag: Str, parent: Kind?) -> Kind? {
   if parent is some(kind) { children_by_tag[Int(kind)].get(tag) } else { top_by_tag.get(tag) }

@@ -1,4 +1,5 @@
 // Decides which structures a private copy keeps.
+import ./grammar
 import ./kinds { Kind }
 import ./lines
 import ./links
@@ -180,7 +181,8 @@ fn needs_declaration(tree: Tree, id: Id) -> Bool {
 
   lines.is_extension_tag(node.line.tag) and match tree.site(node) {
     :top => kind.is_record()
-    :under(some(parent)) => is_fixed(tree, id) or structures.meets_need(parent, kind)
+    :under(some(parent)) =>
+      is_fixed(tree, id) or grammar.needs(parent).any(need => need.is_met_by(kind))
     :under(none) => false
   }
 }
@@ -250,12 +252,10 @@ fn is_withheld(tree: Tree, unwanted: Selection, id: Id) -> Bool {
 
   if unwanted.has(id) { return true }
   kind = tree.kind(id) else return false
-  needs = structures.unmet_needs(kind, needed => {
-    tree.node(id).children.any(child => {
-      tree.kind(child) == needed
+  grammar.needs(kind).any(need => {
+    not tree.node(id).children.any(child => {
+      need.is_met_by(tree.kind(child))
         and (is_fixed(tree, child) or not is_withheld(tree, unwanted, child))
     })
   })
-
-  not needs.is_empty()
 }

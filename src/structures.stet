@@ -127,7 +127,9 @@ fn check_repeats(tree: Tree, node: Node, kind: Kind, edit report: Report) {
 
 fn check_missing(tree: Tree, node: Node, kind: Kind, edit report: Report) {
   tag = node.line.tag
-  for needed in unmet_needs(kind, child => tree.has_child(node, child)) {
+  for need in grammar.needs(kind) {
+    if node.children.any(child => need.is_met_by(tree.kind(child))) { continue }
+    needed = need.any_of.map(child => child.standard_tag()).join(" or ")
     report.error(node.number, "{tag} needs {needed} under it")
   }
 
@@ -136,26 +138,4 @@ fn check_missing(tree: Tree, node: Node, kind: Kind, edit report: Report) {
   if is_empty and required.is_empty() and kind.payload.may_be_empty() and kind is not :trlr {
     report.warn(node.number, "{tag} has no value and nothing under it, so it says nothing")
   }
-}
-
-// Names what a structure of this kind has to have under it, and doesn't.
-pub fn unmet_needs(kind: Kind, has_child: fn(Kind) -> Bool) -> List<Text> {
-  var needs = List<Text>()
-  for child in grammar.shape(kind).required {
-    if not has_child(child) { needs.push(child.standard_tag()) }
-  }
-
-  if kind is :note_tran and not has_child(:mime) and not has_child(:lang) {
-    needs.push("MIME or LANG")
-  }
-
-  needs
-}
-
-pub fn meets_need(parent: Kind, child: Kind) -> Bool {
-  unmet_needs(parent, kind => kind == child) != unmet_needs(parent, _ => false)
-}
-
-fn Tree.has_child(self, node: Node, kind: Kind) -> Bool {
-  node.children.any(id => @kind(id) == kind)
 }
