@@ -7,6 +7,7 @@ import ./outline { Id, Outline }
 import ./people
 import ./records { Records }
 import ./removal
+import ./removal_rules { is_sound }
 import ./selections { Selection }
 import ./structures { Tree }
 
@@ -29,7 +30,7 @@ pub fn hide(
         and result.1.hidden == all_hidden.people.count()
         and any drops.find_dropped(_, given_tags) returned all_dropped {
           given_tags == dropped_tags and any removal.find_kept(_, _, _, _, _) returned all_kept {
-            removal.is_sound(tree, index, all_marked, all_dropped, all_hidden, all_kept)
+            is_sound(tree, index, all_marked, all_dropped, all_hidden, all_kept)
               and result.0 == private_lines(entries, tree.outline, all_kept, all_hidden.people)
           }
         }

@@ -1,5 +1,11 @@
 // What must hold of the structures that a private copy keeps, for the claims.
-part of removal
+import ./kinds { Kind }
+import ./links
+import ./outline { Id }
+import ./people { Hidden }
+import ./records { Records }
+import ./selections { Selection }
+import ./structures { Tree }
 
 pub spec fn is_sound(
   tree: Tree,
@@ -18,7 +24,7 @@ pub spec fn is_sound(
 }
 
 // Nothing is left to fall under another parent.
-spec fn keeps_parents(tree: Tree, kept: Selection) -> Bool {
+pub spec fn keeps_parents(tree: Tree, kept: Selection) -> Bool {
   every id: Id, node in tree.outline.nodes {
     if kept.has(id) and node.parent is some(parent) { kept.has(parent) }
   }
@@ -43,7 +49,7 @@ spec fn is_dropped_schema(tree: Tree, dropped: Selection, id: Id) -> Bool {
     and (dropped.has(id) or (parent_of(tree, id) is some(head) and dropped.has(head)))
 }
 
-spec fn is_dropped_declaration(tree: Tree, dropped: Selection, id: Id) -> Bool {
+pub spec fn is_dropped_declaration(tree: Tree, dropped: Selection, id: Id) -> Bool {
   is_dropped_schema(tree, dropped, id)
     or (is_head_grandchild(tree, id, :schma, :tag)
       and (dropped.has(id)
@@ -69,7 +75,7 @@ spec fn is_head_grandchild(tree: Tree, id: Id, above: Kind, kind: Kind) -> Bool 
     and is_head_child(tree, parent, above)
 }
 
-spec fn must_stay(tree: Tree, id: Id) -> Bool {
+pub spec fn must_stay(tree: Tree, id: Id) -> Bool {
   opaque
   is_person_or_family(tree, id)
     or links.is_own_link(tree, id)
