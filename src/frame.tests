@@ -36,11 +36,11 @@ test "GEDCOM's version can't be continued, but a program's can" {
 test "another format gets one error, and no copy" {
   older = with_version("5.5.1") + "oops\n"
   expect problems(older) == ["3: error: this is GEDCOM 5.5.1, and only 7.0 can be checked"]
-  expect gedcom.process(older).clean_copy is none
+  expect gedcom.process(older).product is :refused
 
   wide: List<u8> = [0xFF, 0xFE, '0', 0, ' ', 0]
   expect problems(wide) == ["1: error: this file is UTF-16, and GEDCOM 7 is always UTF-8"]
-  expect gedcom.process(wide).clean_copy is none
+  expect gedcom.process(wide).product is :refused
 }
 
 test "a file with no header and no record gets one error, and no copy" {
@@ -65,7 +65,7 @@ test "a file with no header and no record gets one error, and no copy" {
   file = each("", "\u{FEFF}", "Dear Ann,\n\n") + line
   expect problems(file)
     == ["1: error: this file isn't a GEDCOM tree: it has no header and no record"]
-  expect gedcom.process(file).clean_copy is none
+  expect gedcom.process(file).product is :refused
 }
 
 test "one header or record, anywhere in a file, makes it a tree" {
@@ -77,5 +77,5 @@ test "one header or record, anywhere in a file, makes it a tree" {
 test "a tree that has a NUL in it is still checked and copied" {
   file = each("", "\u{FEFF}") + tree("0 SNOTE a\u{0}b")
   expect problems(file) == ["4: error: the character U+0000 isn't allowed"]
-  expect gedcom.process(file).clean_copy is not none
+  expect gedcom.process(file).clean_copy() is not none
 }

@@ -13,21 +13,28 @@ import ./structures { Tree }
 import ./syntax
 import ./values
 
-// A file in another format has no copy, and a tree with errors has no private one.
-pub data Outcome {
-  report: Report,
-  clean_copy: List<u8>?,
-  hiding: Hiding? = none,
-  is_cut_short: Bool = false,  // The report says that the tree has no trailer.
+pub data Outcome { report: Report, product: Product }
+
+// What came of a file, besides its report.
+pub type Product =
+  | refused  // It's in another format.
+  | whole_copy(bytes: List<u8>, is_cut_short: Bool)
+  | stopped_by_errors  // A private copy was asked for.
+  | private_copy(bytes: List<u8>, people: Headcount)
+
+pub fn Outcome.clean_copy(self) -> [u8]? {
+  match @product {
+    :whole_copy(bytes, _) | :private_copy(bytes, _) => bytes
+    :refused | :stopped_by_errors => none
+  }
 }
 
-// What came of asking for a tree's private copy.
-pub type Hiding = done(Headcount) | stopped_by_errors
-
-pub fn Hiding.summary(self) -> Text {
-  match self {
-    :done(people) => "people hidden: {people.hidden} of {people.total}"
+// Returns the report's last line, if a tree's private copy was asked for.
+pub fn Outcome.privacy_summary(self) -> Text? {
+  match @product {
+    :private_copy(_, people) => "people hidden: {people.hidden} of {people.total}"
     :stopped_by_errors => "no private copy until the errors are mended"
+    :refused | :whole_copy(_, _) => none
   }
 }
 
@@ -72,61 +79,44 @@ spec fn is_other_format(input: [u8]) -> Bool {
 
 // Given a year, this makes a private copy in place of the whole one, without the dropped tags.
 pub fn process(input: [u8], private: Year? = none, dropped_tags: [Tag] = []) -> Outcome {
-  claim if private is none { result.hiding is none }
-  claim if private is none and result.clean_copy is some(clean_copy) {
-    clean_copy == syntax.clean_copy(input)
-  }
-
-  claim if result.clean_copy is not none or result.hiding is not none {
+  // No bad line can stop the check.
+  claim if result.product is :refused {
+    is_other_format(input) and result.report.has_errors()
+  } else {
     is_report_on(input, result.report)
   }
 
-  claim if private is some(year) and result.clean_copy is some(private_copy) {
-    is_private_copy(input, year, dropped_tags, private_copy)
-  }
-
-  claim if result.clean_copy is not none { result.is_cut_short != syntax.has_trailer(input) }
-
-  // An error could hide the wrong lines.
-  claim if private is not none { (result.clean_copy is none) == result.report.has_errors() }
-
   // Tidying would ruin a file that isn't made of lines of bytes.
-  claim if frame.is_utf16(input) or frame.is_binary(input) { result.clean_copy is none }
+  claim if frame.is_utf16(input) or frame.is_binary(input) { result.product is :refused }
 
   // A copy of anything else could be saved over a tree.
-  claim if not syntax.is_tree(input) { result.clean_copy is none }
+  claim if not syntax.is_tree(input) { result.product is :refused }
 
-  // No bad line can stop the check.
-  claim if result.clean_copy is none and result.hiding is none {
-    is_other_format(input) and result.report.has_errors()
+  claim if result.product is :whole_copy(bytes, is_cut_short) {
+    private is none
+      and bytes == syntax.clean_copy(input)
+      and is_cut_short != syntax.has_trailer(input)
+  }
+
+  // An error could hide the wrong lines.
+  claim if result.product is :stopped_by_errors {
+    private is not none and result.report.has_errors()
+  }
+
+  claim if result.product is :private_copy(bytes, _) {
+    not result.report.has_errors()
+      and private is some(year)
+      and is_private_copy(input, year, dropped_tags, bytes)
   }
 
   check_and_copy(input, private, dropped_tags) catch other {
     var report = Report.new()
     report.error(other.line, other.reason)
-    Outcome { report, clean_copy: none }
+    Outcome { report, product: :refused }
   }
 }
 
 fn check_and_copy(input: [u8], private: Year?, dropped_tags: [Tag]) -> Outcome {
-  claim if succeeds { (result.hiding is none) == (private is none) }
-  claim if succeeds and private is none {
-    result.clean_copy is some(clean_copy) and clean_copy == syntax.clean_copy(input)
-  }
-
-  claim if succeeds and private is not none {
-    (result.clean_copy is none) == result.report.has_errors()
-  }
-
-  claim if succeeds and private is some(year) and result.clean_copy is some(private_copy) {
-    is_private_copy(input, year, dropped_tags, private_copy)
-  }
-
-  claim if succeeds { is_report_on(input, result.report) }
-  claim if succeeds { result.is_cut_short != syntax.has_trailer(input) }
-  claim if fails { is_other_format(input) }
-  claim if frame.is_utf16(input) or frame.is_binary(input) or not syntax.is_tree(input) { fails }
-
   frame.check_encoding(input)
   var report = Report.new()
   entries = lines.read(input, edit report)
@@ -140,14 +130,14 @@ fn check_and_copy(input: [u8], private: Year?, dropped_tags: [Tag]) -> Outcome {
 
   (tree, index) = check(entries, edit report)
   proof frame.trailer_is_found(input, entries, tree.outline)
-  is_cut_short = frame.is_cut_short(tree.outline)
-  year = private else return Outcome { report, clean_copy: lines.print(entries), is_cut_short }
-  if report.has_errors() {
-    return Outcome { report, clean_copy: none, hiding: :stopped_by_errors, is_cut_short }
+  year = private else {
+    is_cut_short = frame.is_cut_short(tree.outline)
+    return Outcome { report, product: :whole_copy(lines.print(entries), is_cut_short) }
   }
 
+  if report.has_errors() { return Outcome { report, product: :stopped_by_errors } }
   (kept, headcount) = privacy.hide(entries, tree, index, year, dropped_tags)
-  Outcome { report, clean_copy: lines.print(kept), hiding: :done(headcount), is_cut_short }
+  Outcome { report, product: :private_copy(lines.print(kept), headcount) }
 }
 
 fn check(entries: [Entry], edit report: Report) -> (Tree, Records) {

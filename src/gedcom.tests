@@ -41,6 +41,6 @@ test "whichever line is damaged, each later check still finds its problem" {
 test "any changed byte leaves a copy that's stable" (position: u16, byte: u8) {
   var file = copy sample
   file[Int(position) % file.size] = byte
-  once = process(file).clean_copy else return
-  expect process(once).clean_copy == once
+  once = process(file).clean_copy() else return
+  expect process(once).clean_copy() == once
 }

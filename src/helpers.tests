@@ -19,7 +19,7 @@ pub fn person_problems(details: Str) -> List<Text> { problems(tree("0 @I1@ INDI\
 
 // Returns the clean copy, without its byte-order mark.
 pub fn copy_of(file: [u8]) -> List<u8> {
-  clean_copy = gedcom.process(file).clean_copy else panic("no copy")
+  clean_copy = gedcom.process(file).clean_copy() else panic("no copy")
   clean_copy.strip_prefix("\u{FEFF}") else panic("no byte-order mark")
 }
 
@@ -37,7 +37,7 @@ pub fn classified(file: [u8]) -> Tree {
 fn private_records(records: Str, dropped_tags: [Tag]) -> Text {
   file = tree(records)
   expect errors(file) == []
-  private = gedcom.process(file, 1920, dropped_tags).clean_copy else panic("no copy")
+  private = gedcom.process(file, 1920, dropped_tags).clean_copy() else panic("no copy")
   expect errors(private) == []
 
   (before, some(after)) = tree("|").cut('|') else panic("no gap")

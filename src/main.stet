@@ -6,8 +6,7 @@ import io
 import printf
 import ./dates { Year }
 import ./drops { Tag }
-import ./gedcom { Hiding }
-import ./report { Report }
+import ./gedcom { Outcome }
 import ./syntax
 
 // Checks a GEDCOM 7.0 family tree, reports its problems by line, and prints a clean copy.
@@ -34,40 +33,39 @@ spec fn was_printed(message: Str) -> Bool {
   any io.print_error(text) returned _ { text.ends_with(message) }
 }
 
-fn print_report(file_name: Str, report: Report, hiding: Hiding?) {
-  claim every finding in report.findings { was_printed(finding.shown()) }
+fn print_report(file_name: Str, outcome: Outcome) {
+  claim every finding in outcome.report.findings { was_printed(finding.shown()) }
 
   name = printf.replace_control_chars(file_name)
-  messages = report.messages()
+  messages = outcome.report.messages()
   for at, message in messages {
     invariant every done in messages[..at] { was_printed(done) }
 
     io.print_error("{name}:{message}")
   }
 
-  io.print_error("{name}: {report.summary()}")
-  if hiding is some(outcome) { io.print_error("{name}: {outcome.summary()}") }
+  io.print_error("{name}: {outcome.report.summary()}")
+  if outcome.privacy_summary() is some(summary) { io.print_error("{name}: {summary}") }
 }
 
-// A copy of only part of a tree never replaces a file, which might be the only full one.
-fn write_copy(out: Path?, clean_copy: [u8], is_partial: Bool) {
+fn write_copy(out: Path?, clean_copy: [u8], may_replace: Bool) {
   claim if succeeds and out is none { io.printed() == clean_copy }
-  claim never uses files except [io.save_new, save_or_print]
-  claim before save_or_print(to, bytes) {
-    to == out and bytes == clean_copy and (out is none or not is_partial)
+  claim never uses files except [io.save_new, replace_or_print]
+  claim before replace_or_print(to, bytes) {
+    to == out and bytes == clean_copy and (out is none or may_replace)
   }
 
-  claim before io.save_new(to, bytes, _) { out == to and bytes == clean_copy and is_partial }
-  claim if succeeds { save_or_print returned _ or io.save_new returned _ }
+  claim before io.save_new(to, bytes, _) { out == to and bytes == clean_copy and not may_replace }
+  claim if succeeds { replace_or_print returned _ or io.save_new returned _ }
 
-  if is_partial and out is some(path) {
+  if not may_replace and out is some(path) {
     io.save_new(path, clean_copy)
   } else {
-    save_or_print(out, clean_copy)
+    replace_or_print(out, clean_copy)
   }
 }
 
-fn save_or_print(out: Path?, clean_copy: [u8]) {
+fn replace_or_print(out: Path?, clean_copy: [u8]) {
   claim if succeeds and out is none { io.printed() == clean_copy }
   claim before io.save_or_print(to, _) { to == out }
   claim if succeeds {
@@ -127,26 +125,28 @@ fn run(options: Options) -> u8 {
   // Its report is printed, unless it couldn't be read.
   claim if result != 2 {
     any gedcom.process(_, _, _) returned checked {
-      any print_report(_, printed, hiding) returned _ {
-        printed == checked.report and hiding == checked.hiding
-      }
+      any print_report(_, printed) returned _ { identical(printed, checked) }
     }
   }
 
   // Its copy is written once, to where the options say, or else the exit code says that it wasn't.
   claim write_copy.calls.size <= 1
-  claim before write_copy(out, written, is_partial) {
+  claim before write_copy(out, written, may_replace) {
     not options.check
       and out == options.out?.path()
       and any gedcom.process(_, _, _) returned checked {
-        checked.clean_copy == written
-          and is_partial == (options.private is not none or checked.is_cut_short)
+        match checked.product {
+          :whole_copy(bytes, is_cut_short) => written == bytes and may_replace != is_cut_short
+          :private_copy(bytes, _) => written == bytes and not may_replace
+          :refused | :stopped_by_errors => false
+        }
       }
   }
 
   claim if result <= 1 and not options.check {
-    write_copy returned _
-      or any gedcom.process(_, _, _) returned checked { checked.clean_copy is none }
+    write_copy returned _ or any gedcom.process(_, _, _) returned checked {
+      checked.product is :refused | :stopped_by_errors
+    }
   }
 
   // Nothing is written unless the input is a tree.
@@ -154,8 +154,10 @@ fn run(options: Options) -> u8 {
     any gedcom.process(checked, _, _) returned _ { syntax.is_tree(checked) }
   }
 
-  // No other call can replace a file, and this one names a file only if the input has its end.
-  claim before save_or_print(out, _) {
+  // No other call can replace a file, and this one names a file only if the input has its end,
+  // and the copy isn't a private one.
+  claim before replace_or_print(out, _) { out is none or options.private is none }
+  claim before replace_or_print(out, _) {
     out is none or any gedcom.process(checked, _, _) returned _ { syntax.has_trailer(checked) }
   }
 
@@ -164,10 +166,11 @@ fn run(options: Options) -> u8 {
   }
 
   outcome = gedcom.process(input, options.private, options.drop)
-  print_report(options.file?.text() else "-", outcome.report, outcome.hiding)
-  if not options.check and outcome.clean_copy is some(clean_copy) {
-    is_partial = options.private is not none or outcome.is_cut_short
-    write_copy(options.out?.path(), clean_copy, is_partial) catch e {
+  print_report(options.file?.text() else "-", outcome)
+  if not options.check and outcome.clean_copy() is some(clean_copy) {
+    // A copy of only part of a tree never replaces a file, which might be the only full one.
+    may_replace = outcome.product is :whole_copy(_, is_cut_short) and not is_cut_short
+    write_copy(options.out?.path(), clean_copy, may_replace) catch e {
       return io.report(3, "gedcheck: the copy wasn't written: {e}")
     }
   }

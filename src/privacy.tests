@@ -4,8 +4,8 @@ import ./helpers { expect_changes, tree, without }
 
 fn expect_example(hidden: Int, total: Int, changes: Str, dropping: [Tag] = []) {
   expect_changes(changes, dropping)
-  expect gedcom.process(tree(without(changes, "+")), 1920, dropping).hiding
-    == :done(Headcount { hidden, total })
+  outcome = gedcom.process(tree(without(changes, "+")), 1920, dropping)
+  expect outcome.product is :private_copy(_, headcount) and headcount == Headcount { hidden, total }
 }
 
 test "the living lose all but their links, and the dead keep the rest" {

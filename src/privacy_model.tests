@@ -266,8 +266,8 @@ fn model_copy(file: Str, tags: [Tag], reader: Reader) -> (Text, Int) {
 fn expect_model(file: Str, tags: [Tag]) {
   (expected, hidden) = model_copy(file, tags, :wary)
   outcome = gedcom.process(file, 1920, tags)
-  expect outcome.clean_copy?.utf8_lossy() == expected
-  expect outcome.hiding?.summary() == "people hidden: {hidden} of 3"
+  expect outcome.clean_copy()?.utf8_lossy() == expected
+  expect outcome.privacy_summary() == "people hidden: {hidden} of 3"
   expect errors(expected) == []
 }
 
@@ -308,7 +308,7 @@ fn paths_in(file: Str) -> List<Text> {
 }
 
 fn private_paths(file: Str, year: Year, tags: [Tag]) -> List<Text> {
-  private = gedcom.process(file, year, tags).clean_copy else panic("no copy")
+  private = gedcom.process(file, year, tags).clean_copy() else panic("no copy")
   expect errors(private) == []
   paths_in(private.utf8_lossy().trim_prefix("\u{FEFF}"))
 }
@@ -334,7 +334,7 @@ test "whichever line of a full sample is marked, what must hold of a private cop
       else panic("no TRLR")
     lines.insert(end, "{mark_at(row.level + 1, true)}{row.level + 1} _SECRET\n")
     file = lines.join("")
-    private = gedcom.process(file, 1950).clean_copy else panic("no copy")
+    private = gedcom.process(file, 1950).clean_copy() else panic("no copy")
     expect errors(private) == []
 
     kept = paths_in(private.utf8_lossy().trim_prefix("\u{FEFF}").replace("1 NAME Private\n", ""))
