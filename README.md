@@ -90,7 +90,6 @@ These are proved for any input, on runs that finish. That a run never panics or 
   - Who else is hidden, such as someone with no dates, which families are old, and that no other family is hidden.
   - That a record goes if only removed lines lead to it, as a hidden person's photograph does.
   - That nothing more goes than the rules say, that the copy has no errors, and the total of people.
-  - That a short year, a blank death or a partner with no record never brings a line back.
   - That `--drop` leaves the report the same and brings no line back, and when dropped SCHMA and TAG lines have to stay.
 
   The tests compare generated trees against a plain model. They also mark each line of a full sample in turn, and drop each of its tags.

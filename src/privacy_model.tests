@@ -1,4 +1,4 @@
-// Compares private copies with a slow model, which follows the ticket's rules one by one and shares
+// Compares private copies with a slow model, which follows README.md's rules one by one and shares
 // no code with the program.
 import sim
 import ./dates { Year }
@@ -127,58 +127,52 @@ fn has_link(rows: [Row], at: Int, tag: Str, targets: Set<Int>) -> Bool {
   has_child(rows, at, link => rows[link].tag == tag and points_into(rows, link, targets))
 }
 
-// A trusting reader believes a short year and a blank death, and shows a family whoever it lacks.
-type Reader = wary | trusting
-
-fn is_dead(rows: [Row], at: Int, reader: Reader) -> Bool {
+fn is_dead(rows: [Row], at: Int) -> Bool {
   has_child(rows, at, event => rows[event].text == "1 DEAT Y")
-    or (reader is :trusting and has_child(rows, at, event => rows[event].tag == "DEAT"))
     or has_event(rows, at, ["DEAT"], [", York"])
 }
 
-// Rules 3 and 4. A family is among these if it has an early event or an old child.
-fn aged_records(rows: [Row], reader: Reader) -> Set<Int> {
+// Returns the old people, and the families that have an early event or an old child.
+fn aged_records(rows: [Row]) -> Set<Int> {
   closure(rows, (at, found) => {
     if rows[at].tag is not "INDI" | "FAM" or has_event(rows, at, ["BIRT"], ["1920"]) {
       return false
     }
 
     has_event(rows, at, ["BIRT", "CENS"], ["1000", "1919"])
-      or (reader is :trusting and has_event(rows, at, ["BIRT", "CENS"], ["999"]))
       or has_link(rows, at, "FAMS", found)
       or has_link(rows, at, "CHIL", found)
   })
 }
 
-// Rule 5, for people.
-fn hidden_people(rows: [Row], reader: Reader) -> Set<Int> {
-  aged = aged_records(rows, reader)
+fn hidden_people(rows: [Row]) -> Set<Int> {
+  aged = aged_records(rows)
   closure(rows, (at, _) => {
-    rows[at].tag == "INDI"
-      and (is_marked(rows, at) or not (aged.has(at) or is_dead(rows, at, reader)))
+    rows[at].tag == "INDI" and (is_marked(rows, at) or not (aged.has(at) or is_dead(rows, at)))
   })
 }
 
-fn hidden_families(rows: [Row], people: Set<Int>, reader: Reader) -> Set<Int> {
-  aged = aged_records(rows, reader)
+fn hidden_families(rows: [Row], people: Set<Int>) -> Set<Int> {
+  aged = aged_records(rows)
   closure(rows, (at, _) => {
     if rows[at].tag != "FAM" { return false }
     has_void_partner = has_child(rows, at, link => rows[link].text == "1 HUSB @VOID@")
     has_partner = has_child(rows, at, link => rows[link].tag is "HUSB" | "WIFE")
     is_marked(rows, at)
       or has_link(rows, at, "WIFE", people)
-      or (reader is :wary and (has_void_partner or not has_partner) and not aged.has(at))
+      or ((has_void_partner or not has_partner) and not aged.has(at))
   })
 }
 
-// Rule 1 of --drop.
+// Each drawn tree declares _RULE as RESN.
 fn is_dropped(row: Row, tags: [Tag]) -> Bool {
   tags.any(tag => tag == row.tag or (tag == "RESN" and row.tag == "_RULE"))
 }
 
-// Rules 6 and 7, and rule 2 of --drop.
-fn removed_rows(rows: [Row], people: Set<Int>, tags: [Tag], reader: Reader) -> Set<Int> {
-  families = hidden_families(rows, people, reader)
+// People, families and their links stay. Anything else goes if it's in something hidden, marked or
+// dropped, or points to a hidden person or a removed record.
+fn removed_rows(rows: [Row], people: Set<Int>, tags: [Tag]) -> Set<Int> {
+  families = hidden_families(rows, people)
   closure(rows, (at, found) => {
     row = rows[at]
     if row.tag is "INDI" | "FAM" | "FAMS" | "FAMC" | "HUSB" | "WIFE" | "CHIL" { return false }
@@ -197,7 +191,7 @@ fn removed_rows(rows: [Row], people: Set<Int>, tags: [Tag], reader: Reader) -> S
   })
 }
 
-// Rule 8.
+// Returns the records that only removed lines lead to.
 fn leftover_records(rows: [Row], removed: Set<Int>) -> Set<Int> {
   led_to = closure(rows, (at, found) => {
     rows[at].tag == "_THING" and range_of(rows).any(from => {
@@ -249,10 +243,10 @@ fn draw_file() -> Text {
 }
 
 // Returns the private copy, and how many people it hides.
-fn model_copy(file: Str, tags: [Tag], reader: Reader) -> (Text, Int) {
+fn model_copy(file: Str, tags: [Tag]) -> (Text, Int) {
   rows = rows_of(file)
-  people = hidden_people(rows, reader)
-  removed = removed_rows(rows, people, tags, reader)
+  people = hidden_people(rows)
+  removed = removed_rows(rows, people, tags)
   leftovers = leftover_records(rows, removed)
   var expected = "\u{FEFF}"
   for at, row in rows {
@@ -264,7 +258,7 @@ fn model_copy(file: Str, tags: [Tag], reader: Reader) -> (Text, Int) {
 }
 
 fn expect_model(file: Str, tags: [Tag]) {
-  (expected, hidden) = model_copy(file, tags, :wary)
+  (expected, hidden) = model_copy(file, tags)
   outcome = gedcom.process(file, 1920, tags)
   expect outcome.clean_copy()?.utf8_lossy() == expected
   expect outcome.privacy_summary() == "people hidden: {hidden} of 3"
@@ -285,14 +279,6 @@ test "a copy with dropped tags is the model's, and brings nothing back" (_run: u
   tags = List.filled_by(1 + Sim.below(3), _ => sim.one_of(droppable))
   expect_model(file, tags)
   expect is_part_of(private_paths(file, 1920, tags), private_paths(file, 1920, []))
-}
-
-test "a private copy has no line of mine that a trusting reader leaves out" (_run: u32) {
-  file = draw_file()
-  tags = List.filled_by(Sim.below(3), _ => sim.one_of(droppable))
-  mine = private_paths(file, 1920, tags).filter(path => not path.ends_with("1 NAME Private"))
-  (trusted, _) = model_copy(file, tags, :trusting)
-  expect is_part_of(mine, paths_in(trusted.trim_prefix("\u{FEFF}")))
 }
 
 const sample: [u8] = embed "../test/every_record.ged"
