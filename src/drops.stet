@@ -40,14 +40,7 @@ pub fn find_dropped(tree: Tree, tags: [Tag]) -> Selection {
   Selection.of(tree.outline, id => tags.any(tag => has_tag(tree, id, tag)))
 }
 
+// A value is never cut short, so a CONT takes the line that it continues with it.
 fn has_tag(tree: Tree, id: Id, tag: Str) -> Bool {
-  node = tree.node(id)
-
-  // A value is never cut short, so a CONT takes the line that it continues with it.
-  if node.line.tag == tag or (node.is_continued and tag == "CONT") { return true }
-  if not node.line.tag.starts_with("_") { return false }
-  if tree.kind(id) is some(kind) { return kind.standard_tag() == tag }
-
-  // An ambiguous tag has no kind, but may be what's meant to go.
-  tree.schema.may_stand_for(node.line.tag, tag)
+  tree.may_be(id, tag) or (tree.node(id).is_continued and tag == "CONT")
 }

@@ -14,19 +14,12 @@ pub fn find_marked(tree: Tree) -> Selection {
 
 // Inside an unfamiliar extension nothing has checked a RESN, so a doubtful one counts.
 fn is_mark(tree: Tree, id: Id) -> Bool {
-  if not is_restriction(tree, id) { return false }
+  if not tree.may_be(id, "RESN") { return false }
   node = tree.node(id)
   values = node.line.payload.utf8_lossy().upper_ascii().replace(",", " ")
   node.is_continued or values.words().any(value => is_secret(value, tree.schema))
 }
 
-// A RESN has no kind if it's inside an unfamiliar extension, or if its tag is ambiguous.
-fn is_restriction(tree: Tree, id: Id) -> Bool {
-  if tree.kind(id) is some(kind) { return kind is :resn }
-  tag = tree.node(id).line.tag
-  tag == "RESN" or tree.schema.declares_as(tag, "RESN")
-}
-
 fn is_secret(value: Str, schema: Schema) -> Bool {
-  secret_values.any(secret => value == secret or schema.declares_as(value, "enum-{secret}"))
+  secret_values.any(secret => schema.may_stand_for(value, :enumeration_value, secret))
 }

@@ -10,7 +10,16 @@ import ./report { Report }
 const standard_terms = "https://gedcom.io/terms/v7/"
 
 // A URI may be one of the standard's own, which lets a file use that thing in a new place.
-type Meaning = structure(Kind) | enumeration_value | date_word(Text) | unfamiliar
+type Meaning = structure(Kind) | enumeration_value(Text) | date_word(Text) | unfamiliar
+
+// Says whether the standard itself writes the thing as this word.
+fn Meaning.is_spelled(self, word: Str) -> Bool {
+  match self {
+    :structure(kind) => kind.standard_tag() == word
+    :enumeration_value(standard) | :date_word(standard) => standard == word
+    :unfamiliar => false
+  }
+}
 
 // Where a tag appears.
 pub table Use       | description: Str {
@@ -21,11 +30,11 @@ pub table Use       | description: Str {
 
 // Some enumerations take structure types as their values, as in NO MARR.
 table can_be(meaning: Meaning, use: Use) -> Bool {
-  :unfamiliar        | _                                => true
-  :structure(_)      | :structure or :enumeration_value => true
-  :enumeration_value | :enumeration_value               => true
-  :date_word(_)      | :date_word                       => true
-  _                  | _                                => false
+  :unfamiliar           | _                                => true
+  :structure(_)         | :structure or :enumeration_value => true
+  :enumeration_value(_) | :enumeration_value               => true
+  :date_word(_)         | :date_word                       => true
+  _                     | _                                => false
 }
 
 // Where a structure sits. Its parent may have no kind.
@@ -42,25 +51,26 @@ pub fn Site.is_home_of(self, kind: Kind) -> Bool {
 
 // A tag may be declared with several URIs, if its place shows which one is meant. It has a meaning
 // for each, even if they look alike here, as two unfamiliar ones do.
-pub type Schema { by_tag: Map<Text, List<Meaning>>, tags_and_uris: Set<(Text, Text)> }
+pub type Schema { by_tag: Map<Text, List<Meaning>> }
 
 // A malformed declaration declares nothing, and is reported with the other values. One that's
 // faulty but can be read counts only if its tag has no sound one, which it could make ambiguous.
 pub fn read(outline: Outline, edit report: Report) -> Schema {
-  var schema = Schema { by_tag: Map(), tags_and_uris: Set() }
+  var schema = Schema { by_tag: Map() }
   head = frame.header(outline) else return schema
   declarations = outline.child(head, "SCHMA") else return schema
   sound_tags = soundly_declared(outline, declarations)
+  var seen = Set<(Text, Text)>()
   for id in declarations.children {
     node = outline.nodes[id]
     (tag, uri) = declared_by(node) else continue
     if is_faulty(node) and sound_tags.has(tag) { continue }
-    if schema.tags_and_uris.has((tag, uri)) {
+    if seen.has((tag, uri)) {
       report.warn(node.number, "{tag} is already declared with this URI")
       continue
     }
 
-    schema.tags_and_uris.add((tag, uri))
+    seen.add((tag, uri))
     schema.by_tag.get_or_insert(tag, []).push(meaning_of(uri))
   }
 
@@ -87,7 +97,7 @@ fn meaning_of(uri: Str) -> Meaning {
   term = uri.strip_prefix(standard_terms) else return :unfamiliar
   if Kind.all.first_where(kind => kind.term == term) is some(kind) { return :structure(kind) }
   match term.cut('-') {
-    ("enum", some(_)) => :enumeration_value
+    ("enum", some(word)) => :enumeration_value(word)
     ("cal", some(word)) if Calendar.all.any(each => each.keyword == word) => :date_word(word)
     ("month", some(word)) if Calendar.all.any(each => each.months.words().has(word)) =>
       :date_word(word)
@@ -97,23 +107,25 @@ fn meaning_of(uri: Str) -> Meaning {
 
 pub fn Schema.declares(self, tag: Str) -> Bool { @by_tag.has(tag) }
 
-// Says whether any of the tag's declarations is this term of the standard, such as enum-PRIVACY.
-pub fn Schema.declares_as(self, tag: Str, term: Str) -> Bool {
-  @declares(tag) and @tags_and_uris.has((tag, "{standard_terms}{term}"))
-}
-
-// Says whether any of the tag's declarations is a structure that has this standard tag.
-pub fn Schema.may_stand_for(self, tag: Str, standard_tag: Str) -> Bool {
-  meanings = @by_tag.get(tag) else return false
-  meanings.any(meaning => meaning is :structure(kind) and kind.standard_tag() == standard_tag)
+fn Schema.all_meanings(self, tag: Str) -> [Meaning] {
+  meanings = @by_tag.get(tag) else return []
+  meanings
 }
 
 fn Schema.meanings(self, tag: Str, use: Use) -> List<Meaning> {
-  meanings = @by_tag.get(tag) else return []
-  meanings.filter(meaning => can_be(meaning, use))
+  @all_meanings(tag).filter(meaning => can_be(meaning, use))
 }
 
-pub fn Schema.allows(self, tag: Str, use: Use) -> Bool { not @meanings(tag, use).is_empty() }
+pub fn Schema.allows(self, tag: Str, use: Use) -> Bool {
+  @all_meanings(tag).any(meaning => can_be(meaning, use))
+}
+
+// Says whether a tag is this word of the standard, such as RESN or PRIVACY, or has any declaration
+// that makes it so.
+pub fn Schema.may_stand_for(self, tag: Str, use: Use, standard: Str) -> Bool {
+  tag == standard
+    or @all_meanings(tag).any(meaning => can_be(meaning, use) and meaning.is_spelled(standard))
+}
 
 // Records are at level 0, and other structures below it. Among standard structures, one that's at
 // home here wins, but an unfamiliar one could belong anywhere.
@@ -133,8 +145,8 @@ fn preferring(meanings: [Meaning], fits: fn(Kind) -> Bool) -> List<Meaning> {
 }
 
 pub fn Schema.is_ambiguous(self, tag: Str, use: Use, site: Site) -> Bool {
-  meanings = if use is :structure { @meanings_at(tag, site) } else { @meanings(tag, use) }
-  meanings.size > 1
+  if use is :structure { return @meanings_at(tag, site).size > 1 }
+  @all_meanings(tag).count(meaning => can_be(meaning, use)) > 1
 }
 
 // Returns the standard structure that an extension tag stands for here, if there's just one.

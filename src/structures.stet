@@ -18,6 +18,16 @@ pub fn Tree.site(self, node: Node) -> Site {
   if node.parent is some(id) { :under(@kind(id)) } else { :top }
 }
 
+// Says whether a structure has this tag, or an extension tag that may stand for it. An ambiguous
+// tag may be each thing that it's declared as, but one that its place settles is only that.
+pub fn Tree.may_be(self, id: Id, tag: Str) -> Bool {
+  written = @node(id).line.tag
+  if written == tag { return true }
+  if not written.starts_with("_") { return false }
+  if @kind(id) is some(kind) { return kind.standard_tag() == tag }
+  @schema.may_stand_for(written, :structure, tag)
+}
+
 // As `kind` does, for any number.
 pub spec fn Tree.kind_at(self, at: Int) -> Kind? { @kinds.get(at) else none }
 
