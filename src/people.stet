@@ -3,10 +3,12 @@ import ./dates { Year }
 import ./grammar
 import ./kinds { Kind }
 import ./links { Role }
-import ./outline { Id }
+import ./outline { Id, Node }
 import ./records { Records }
 import ./selections { Selection, Step }
 import ./structures { Tree }
+
+part partners
 
 // An extension can put a record's kind at any level, but only one at level 0 is a record.
 pub fn is_person(tree: Tree, id: Id) -> Bool {
@@ -15,11 +17,6 @@ pub fn is_person(tree: Tree, id: Id) -> Bool {
 
 pub fn is_family(tree: Tree, id: Id) -> Bool {
   tree.node(id).parent is none and tree.kind(id) == :record_fam
-}
-
-// The line is a record's own link between a family and a partner, from either end.
-spec fn is_partner_link(tree: Tree, id: Id) -> Bool {
-  links.is_own_link(tree, id) and tree.kind_at(Int(id)) is some(:fams | :fam_husb | :fam_wife)
 }
 
 pub data Hidden { people: Selection, families: Selection }
@@ -51,82 +48,68 @@ pub fn find_hidden(tree: Tree, index: Records, marked: Selection, year: Year) ->
     if result.people.has(id) and is_dead(tree, id) { marked.has(id) }
   }
 
-  // A family would give away a partner who may be alive. So one that's shown has no hidden partner,
-  // and unless it's old, it has a partner and each of them has a record.
+  // A family would give away a partner who's hidden.
+  claim every id: Id, family in tree.outline.nodes {
+    if is_family(tree, id) and not result.families.has(id) {
+      not has_partner_among(tree, index, family, result.people)
+    }
+  }
+
+  // Unless the family is old, a partner who has no record may be alive too.
   claim any find_old(_, _, _) returned aged {
-    every family: Id, node in tree.outline.nodes {
-      if is_family(tree, family) and not result.families.has(family) {
-        (aged.has(family) or any link in node.children { is_partner_link(tree, link) })
-          and every link in node.children {
-            if is_partner_link(tree, link) {
-              if index.target(tree, link) is some(partner) {
-                not result.people.has(partner)
-              } else {
-                aged.has(family)
-              }
-            }
-          }
+    every id: Id, family in tree.outline.nodes {
+      if is_family(tree, id) and not result.families.has(id) {
+        aged.has(id) or are_partners_recorded(tree, index, family)
       }
     }
   }
 
-  old_records = find_old(tree, find_members(tree, index), year)
+  old_records = find_old(tree, index, year)
   people = Selection.of(tree.outline, id => {
     is_person(tree, id) and (marked.has(id) or not (is_dead(tree, id) or old_records.has(id)))
   })
 
   families = Selection.of(tree.outline, id => {
     is_family(tree, id)
-      and (marked.has(id)
-        or has_hidden_partner(tree, index, people, id)
-        or (not old_records.has(id) and lacks_partner_record(tree, index, id)))
+      and (marked.has(id) or gives_partner_away(tree, index, people, id, old_records.has(id)))
   })
 
   Hidden { people, families }
 }
 
-fn has_hidden_partner(tree: Tree, index: Records, people: Selection, family: Id) -> Bool {
-  claim result or every link in tree.node(family).children {
-    if is_partner_link(tree, link) and index.target(tree, link) is some(partner) {
-      not people.has(partner)
-    }
-  }
+fn gives_partner_away(
+  tree: Tree,
+  index: Records,
+  hidden: Selection,
+  family: Id,
+  is_old: Bool,
+) -> Bool {
+  claim result or not has_partner_among(tree, index, tree.node(family), hidden)
+  claim result or is_old or are_partners_recorded(tree, index, tree.node(family))
 
-  tree.node(family).children.any(id => {
-    links.own_role(tree, id) == :partner
-      and index.target(tree, id) is some(partner)
-      and people.has(partner)
-  })
+  partners = members(tree, index, family, :partner)
+  lacks_record = partners.is_empty() or partners.has(none)
+  partners.any(partner => partner is some(person) and hidden.has(person))
+    or (lacks_record and not is_old)
 }
 
-// It has no partner, or one whose link leads nowhere, which in a tree with no errors is @VOID@.
-fn lacks_partner_record(tree: Tree, index: Records, family: Id) -> Bool {
-  claim result or any link in tree.node(family).children { is_partner_link(tree, link) }
-  claim result or every link in tree.node(family).children {
-    if is_partner_link(tree, link) { index.target(tree, link) is not none }
+// Returns the person for each of the family's own links that has this role, or none for @VOID@. In
+// a tree with no errors each person points back, so the family's links say it all.
+fn members(tree: Tree, index: Records, family: Id, role: Role) -> List<Id?> {
+  claim every link in tree.node(family).children {
+    if role is :partner and is_partner_link(tree, link) { result.has(index.target(tree, link)) }
   }
 
-  partners = tree.node(family).children.filter(id => links.own_role(tree, id) == :partner)
-  partners.is_empty() or partners.any(id => index.target(tree, id) is none)
-}
-
-data Member { family: Id, person: Id, role: Role }
-
-// In a tree with no errors each person points back, so the families' links say it all.
-fn find_members(tree: Tree, index: Records) -> List<Member> {
-  claim every member in result { tree.kind_at(Int(member.family)) == :record_fam }
-
-  var members = List<Member>()
-  for id: Id, node in tree.outline.nodes {
-    family = node.parent else continue
-    if is_family(tree, family)
-        and links.own_role(tree, id) is some(role)
-        and index.target(tree, id) is some(person) {
-      members.push(Member { family, person, role })
-    }
+  claim if role is :partner and not result.is_empty() {
+    any link in tree.node(family).children { is_partner_link(tree, link) }
   }
 
-  members
+  var found = List<Id?>()
+  for link in tree.node(family).children {
+    if links.own_role(tree, link) == role { found.push(index.target(tree, link)) }
+  }
+
+  found
 }
 
 fn is_dead(tree: Tree, person: Id) -> Bool {
@@ -148,10 +131,8 @@ fn says_when_or_where(tree: Tree, detail: Id) -> Bool {
   }
 }
 
-// Returns the old people, and the families that have an early event or an old child. Age passes
-// from a child to their family, and from a family to its partners, but never down to a child.
-fn find_old(tree: Tree, members: [Member], year: Year) -> Selection {
-  proved require every member in members { tree.kind_at(Int(member.family)) == :record_fam }
+// Returns the old people, and the families that have an early event or an old child.
+fn find_old(tree: Tree, index: Records, year: Year) -> Selection {
   claim every id: Id, _ in tree.outline.nodes {
     if is_person(tree, id) and is_born_late(tree, id, year) { not result.has(id) }
   }
@@ -163,14 +144,25 @@ fn find_old(tree: Tree, members: [Member], year: Year) -> Selection {
       and has_early_event(tree, id, year)
   })
 
-  steps = members.filter(member => not born_late.has(member.person)).map(member => {
-    match member.role {
-      :child => Step { from: member.person, to: member.family }
-      :partner => Step { from: member.family, to: member.person }
-    }
-  })
+  dated_early.spread(steps_of_age(tree, index).filter(step => not born_late.has(step.to)))
+}
 
-  dated_early.spread(steps)
+// Age passes from a child to their family, and from a family to its partners, but never down to a
+// child.
+fn steps_of_age(tree: Tree, index: Records) -> List<Step> {
+  var steps = List<Step>()
+  for family: Id, _ in tree.outline.nodes {
+    if not is_family(tree, family) { continue }
+    for member in members(tree, index, family, :child) {
+      if member is some(child) { steps.push(Step { from: child, to: family }) }
+    }
+
+    for member in members(tree, index, family, :partner) {
+      if member is some(partner) { steps.push(Step { from: family, to: partner }) }
+    }
+  }
+
+  steps
 }
 
 const events_and_attributes: Set<Kind> = Set.of(
