@@ -1,18 +1,10 @@
-import ./helpers { classified, declaring, tree }
+import ./helpers { declaring, selected_lines, tree }
 
 // Returns the lines that are found to have these tags, in a file with one person.
 fn dropped_in(details: Str, tags: [Tag]) -> List<Text> {
   declarations =
     declaring([("_MEMO", "NOTE"), ("_ALIAS", "INDI-NAME"), ("_VAGUE", "NOTE"), ("_VAGUE", "OCCU")])
-  file = tree("{declarations}\n0 @I1@ INDI\n{details}")
-  found = classified(file)
-  dropped = find_dropped(found, tags)
-  var written = List<Text>()
-  for id: Id, node in found.outline.nodes {
-    if dropped.has(id) { written.push(file.lines()[node.number - 1]) }
-  }
-
-  written
+  selected_lines(tree("{declarations}\n0 @I1@ INDI\n{details}"), found => find_dropped(found, tags))
 }
 
 test "a tag is one of the standard's, or an extension tag" {

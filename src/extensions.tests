@@ -1,18 +1,15 @@
-import ./helpers { copy_of, person_problems, problems }
+import ./helpers { copy_of, person_problems, problems, schema_lines, standard, tree }
 import ./gedcom
 
-const standard = "https://gedcom.io/terms/v7"
-
 // The declarations start on line 5. If there's one, the person's lines start on line 7.
-fn declaring(declarations: [Str], person: Str) -> Text {
-  tags = declarations.map(declaration => "2 TAG {declaration}\n").join("")
-  "0 HEAD\n1 GEDC\n2 VERS 7.0\n1 SCHMA\n{tags}0 @I1@ INDI\n{person}\n0 TRLR\n"
+fn file_with(declarations: [Str], person: Str) -> Text {
+  tree("{schema_lines(declarations)}\n0 @I1@ INDI\n{person}")
 }
 
-fn with_x(uri: Str, person: Str) -> List<Text> { problems(declaring(["_X {uri}"], person)) }
+fn with_x(uri: Str, person: Str) -> List<Text> { problems(file_with(["_X {uri}"], person)) }
 
 test "an unfamiliar extension may hold anything, and stays under its parent" {
-  file = declaring(
+  file = file_with(
     ["_X https://example.org/x"],
     "1 BIRT\n2 _X a\n3 DATE last spring\n3 DATE again\n4 WHATEVER\n2 DATE 1900\n1 _X b\n0 @X1@ _X\n1 _X @I1@",
   )
@@ -39,9 +36,9 @@ test "an undeclared tag gets one warning for each place that it's in" {
 
 test "a declaration is an extension tag and a URI" {
   bad = each("_X", "X urn:x", "_x urn:x", "_X two words", "_X  urn:x")
-  expect problems(declaring([bad], "1 SEX F"))
+  expect problems(file_with([bad], "1 SEX F"))
     == ["5: error: TAG can't be \"{bad}\": it takes an extension tag and a URI"]
-  expect problems(declaring(["_X urn:x", "_X urn:x"], "1 _X a"))
+  expect problems(file_with(["_X urn:x", "_X urn:x"], "1 _X a"))
     == ["6: warning: _X is already declared with this URI"]
 }
 
@@ -123,16 +120,16 @@ test "a tag has to be used as what it's declared to be" {
 
 test "a tag's place chooses among its declarations" {
   both =
-    declaring(["_X {standard}/AGE", "_X {standard}/month-JAN"], "1 _X old\n1 BIRT\n2 DATE _X 1900")
+    file_with(["_X {standard}/AGE", "_X {standard}/month-JAN"], "1 _X old\n1 BIRT\n2 DATE _X 1900")
   expect problems(both)
     == ["8: error: _X can't be \"old\": it takes an age such as 42y, 1y 6m or < 8d"]
-  expect problems(declaring(["_X {standard}/AGE", "_X urn:x"], "1 _X old"))
+  expect problems(file_with(["_X {standard}/AGE", "_X urn:x"], "1 _X old"))
     == ["8: warning: _X under INDI could mean more than one of its declarations"]
 }
 
 test "a tag that's both a family and the link to one still has its links checked" {
   file =
-    declaring(["_X {standard}/record-FAM", "_X {standard}/FAMS"], "1 _X @F1@\n0 @F1@ _X\n1 MARR Y")
+    file_with(["_X {standard}/record-FAM", "_X {standard}/FAMS"], "1 _X @F1@\n0 @F1@ _X\n1 MARR Y")
   expect problems(file).filter(found => found.contains(": error: ")) == [
     "8: error: one-way link: INDI @I1@ has _X to _X @F1@ (line 9), which has no HUSB or WIFE back",
   ]
@@ -185,20 +182,20 @@ test "a tag that stands for a different structure in each place is checked as th
   }
 
   declarations: List<Text> = [first, second].map(alias => "_X {standard}/{alias.term}")
-  expect faulty_lines(declaring([declarations[0], declarations[1]], records))
+  expect faulty_lines(file_with([declarations[0], declarations[1]], records))
     == ["13: error:", "15: error:", "17: warning:"]
 }
 
 test "a tag is still ambiguous where two of its meanings could be" {
   (one, other) = each(("FAMS", "SEX"), ("FAMS", "later"), ("AGE", "TIME"))
-  expect problems(declaring(["_X {standard}/{one}", "_X {standard}/{other}"], "1 _X a"))
+  expect problems(file_with(["_X {standard}/{one}", "_X {standard}/{other}"], "1 _X a"))
     == ["8: warning: _X under INDI could mean more than one of its declarations"]
 }
 
 test "a tag with two unfamiliar URIs is ambiguous, and is still unfamiliar" {
   declarations = ["_X https://example.org/a"[..], "_X https://example.org/b"]
   for person in ["1 _X y", "1 _X y\n2 DATE last spring"] {
-    file = declaring(declarations, person)
+    file = file_with(declarations, person)
     expect problems(file)
       == ["8: warning: _X under INDI could mean more than one of its declarations"]
     expect copy_of(file) == file.bytes
@@ -217,7 +214,7 @@ test "a tag is ambiguous just when it has two different URIs that fit its use" {
   uris = "{usage.terms} later".words().map(term => "{standard}/{term}") + ["urn:a", "urn:b"]
   for one in uris {
     for other in uris {
-      found = problems(declaring(["_X {one}", "_X {other}"], usage.line))
+      found = problems(file_with(["_X {one}", "_X {other}"], usage.line))
       expect found.count(
         problem => problem.ends_with("could mean more than one of its declarations")
       ) == if one == other { 0 } else { 1 }
@@ -226,7 +223,7 @@ test "a tag is ambiguous just when it has two different URIs that fit its use" {
 }
 
 test "a link that's declared after a repeated and a malformed declaration is checked" {
-  file = declaring(
+  file = file_with(
     ["_A https://example.org/a", "_A https://example.org/a", "_B", "_PARTNER {standard}/FAMS"],
     "1 _PARTNER @F1@\n0 @F1@ FAM\n1 MARR Y",
   )
@@ -239,7 +236,7 @@ test "a link that's declared after a repeated and a malformed declaration is che
 }
 
 test "a continued declaration doesn't hide the link that a sound one declares" {
-  file = declaring(
+  file = file_with(
     ["_X {standard}/\n3 CONT FAMS", "_X {standard}/FAMS"],
     "1 _X @F1@\n0 @F1@ FAM\n1 MARR Y",
   )
@@ -251,7 +248,7 @@ test "a continued declaration doesn't hide the link that a sound one declares" {
 
 test "a tag's only declaration counts, even if it's continued" {
   expect faulty_lines(
-    declaring(["_X {standard}/FAMS\n3 CONT junk"], "1 _X @F1@\n0 @F1@ FAM\n1 MARR Y")
+    file_with(["_X {standard}/FAMS\n3 CONT junk"], "1 _X @F1@\n0 @F1@ FAM\n1 MARR Y")
   ) == ["5: error:", "8: error:"]
 }
 

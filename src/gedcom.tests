@@ -1,6 +1,4 @@
-import ./helpers { copy_of, problems }
-
-const sample: [u8] = embed "../test/every_record.ged"
+import ./helpers { copy_of, problems, sample }
 
 test "a file with every kind of record has no problems, and is its own copy" {
   expect problems(sample) == []

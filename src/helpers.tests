@@ -1,9 +1,20 @@
 import ./drops { Tag }
 import ./gedcom
 import ./lines
-import ./outline
+import ./outline { Id }
 import ./report { Report }
+import ./selections { Selection }
 import ./structures { Tree }
+
+pub const standard = "https://gedcom.io/terms/v7"
+
+// A tree with every kind of record, and no problems.
+pub const sample: [u8] = embed "../test/every_record.ged"
+
+// The sample's mark would hide the person who has most of its lines. This keeps only her lock.
+pub fn unmarked_sample() -> Text {
+  sample.utf8_lossy().replace("1 RESN CONFIDENTIAL, LOCKED\n", "1 RESN LOCKED\n")
+}
 
 // Wraps records in a header and a trailer. The records start on line 4.
 pub fn tree(records: Str) -> Text { "0 HEAD\n1 GEDC\n2 VERS 7.0\n{records}\n0 TRLR\n" }
@@ -23,9 +34,27 @@ pub fn copy_of(file: [u8]) -> List<u8> {
   clean_copy.strip_prefix("\u{FEFF}") else panic("no byte-order mark")
 }
 
-// Returns the header's lines that declare each tag as a term of the standard, to go before records.
+// Returns the header's SCHMA, to go before records, with a TAG line for each of these values.
+pub fn schema_lines(declarations: [Str]) -> Text {
+  "1 SCHMA" + declarations.map(declaration => "\n2 TAG {declaration}").join("")
+}
+
+// Returns a SCHMA that declares each tag as a term of the standard.
 pub fn declaring(tags: [(Str, Str)]) -> Text {
-  "1 SCHMA" + tags.map(((tag, term)) => "\n2 TAG {tag} https://gedcom.io/terms/v7/{term}").join("")
+  declarations = tags.map(((tag, term)) => "{tag} {standard}/{term}")
+  schema_lines(declarations.map(declaration => declaration[..]))
+}
+
+// Returns the line of each structure that `select` finds in a file.
+pub fn selected_lines(file: Str, select: fn(Tree) -> Selection) -> List<Text> {
+  found = classified(file)
+  selection = select(found)
+  var written = List<Text>()
+  for id: Id, node in found.outline.nodes {
+    if selection.has(id) { written.push(file.lines()[node.number - 1]) }
+  }
+
+  written
 }
 
 pub fn classified(file: [u8]) -> Tree {

@@ -1,6 +1,6 @@
-import ./helpers { classified, declaring, tree }
+import ./helpers { declaring, selected_lines, tree }
 
-// Returns the tags of the structures that are marked, in a file with one person.
+// Returns the lines that are marked, in a file with one person.
 fn marked_in(details: Str) -> List<Text> {
   declarations = declaring([
     ("_RULE", "RESN"),
@@ -11,23 +11,15 @@ fn marked_in(details: Str) -> List<Text> {
     ("_VAGUE", "RESN"),
     ("_VAGUE", "NOTE"),
   ])
-  file = tree("{declarations}\n0 @I1@ INDI\n{details}")
-  found = classified(file)
-  marked = find_marked(found)
-  var tags = List<Text>()
-  for id: Id, node in found.outline.nodes {
-    if marked.has(id) { tags.push(node.line.tag) }
-  }
-
-  tags
+  selected_lines(tree("{declarations}\n0 @I1@ INDI\n{details}"), find_marked)
 }
 
 test "a RESN that lists CONFIDENTIAL or PRIVACY marks just what it's directly under" {
   tag = each("RESN", "_RULE")
   value = each("CONFIDENTIAL", "PRIVACY", "LOCKED, PRIVACY", "PRIVACY,LOCKED", "_SECRET", "_EITHER")
-  expect marked_in("1 {tag} {value}") == ["INDI"]
-  expect marked_in("1 OCCU Spy\n2 {tag} {value}") == ["OCCU"]
-  expect marked_in("1 _MILT\n2 _UNIT Six\n3 {tag} {value}") == ["_UNIT"]
+  expect marked_in("1 {tag} {value}") == ["0 @I1@ INDI"]
+  expect marked_in("1 OCCU Spy\n2 {tag} {value}") == ["1 OCCU Spy"]
+  expect marked_in("1 _MILT\n2 _UNIT Six\n3 {tag} {value}") == ["2 _UNIT Six"]
 }
 
 test "no other value or tag is a mark" {
@@ -37,7 +29,7 @@ test "no other value or tag is a mark" {
 
 test "inside an unfamiliar extension, a doubtful RESN is a mark" {
   lines = each("RESN privacy", "RESN  PRIVACY ", "RESN LOCKED,\n3 CONT PRIVACY", "_VAGUE PRIVACY")
-  expect marked_in("1 _MILT\n2 {lines}") == ["_MILT"]
+  expect marked_in("1 _MILT\n2 {lines}") == ["1 _MILT"]
 }
 
 test "a tag that its place shows to be something else isn't a mark" {

@@ -1,5 +1,5 @@
 import sim
-import ./helpers { classified, declaring, errors, tree }
+import ./helpers { declaring, errors, selected_lines, tree }
 import ./marks
 import ./report { Report }
 
@@ -8,14 +8,13 @@ fn hidden_in(written: Str) -> List<Text> {
   file = tree(written)
   expect errors(file) == []
 
-  var report = Report.new(), ids = List<Text>()
-  found = classified(file)
-  hidden = find_hidden(found, records.index(found, edit report), marks.find_marked(found), 1920)
-  for id: Id, node in found.outline.nodes {
-    if hidden.people.has(id) or hidden.families.has(id) { ids.push(node.line.xref else "no id") }
-  }
+  selected_lines(file, hidden_records).map(line => "{line.words().list()[1]}")
+}
 
-  ids
+fn hidden_records(found: Tree) -> Selection {
+  var report = Report.new()
+  hidden = find_hidden(found, records.index(found, edit report), marks.find_marked(found), 1920)
+  Selection.of(found.outline, id => hidden.people.has(id) or hidden.families.has(id))
 }
 
 fn is_hidden(details: Str) -> Bool {

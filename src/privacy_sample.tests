@@ -1,10 +1,8 @@
 // Tries what must hold of a private copy on each line and each tag of the full sample.
 import ./drops { Tag }
-import ./helpers { classified, declaring }
+import ./helpers { classified, declaring, unmarked_sample }
 import ./outline { Id }
 import ./plain_rows { is_part_of, paths_in, private_paths, rows_of }
-
-const sample: [u8] = embed "../test/every_record.ged"
 
 fn is_place_in_family(path: Str) -> Bool {
   [record, link] = path.lines() else return false
@@ -16,13 +14,13 @@ fn is_added_name(path: Str) -> Bool { path.ends_with("INDI\n1 NAME Private") }
 fn tag_of(line: Str) -> Text { rows_of(line)[0].tag }
 
 test "whichever line of a full sample is marked, what must hold of a private copy does" {
-  declared = sample.utf8_lossy()
-    .replace("1 SCHMA", declaring([("_RULE", "RESN")]))
-    .replace("1 RESN CONFIDENTIAL, LOCKED\n", "")
-  rows = rows_of(declared)
+  rows = rows_of(unmarked_sample().replace("1 SCHMA", declaring([("_RULE", "RESN")])))
   for at, row in rows {
     if row.tag is "CONT" | "TRLR" { continue }
-    var lines = rows.map(each => "{each.text}\n")
+
+    // A structure can have only one RESN, so the mark takes the place of any that it has.
+    var lines =
+      rows.filter(each => each.parent != at or each.tag != "RESN").map(each => "{each.text}\n")
     conts = rows[at + 1..].find_where(next => next.tag != "CONT") else panic("no TRLR")
     lines.insert(at + 1 + conts, "{row.level + 1} _RULE PRIVACY\n{row.level + 1} _SECRET\n")
     file = lines.join("")
@@ -45,7 +43,7 @@ fn is_needed(path: Str) -> Bool {
 fn has_tag(path: Str, tag: Str) -> Bool { path.lines().any(line => tag_of(line) == tag) }
 
 test "whichever tag of a full sample is dropped, what must hold of a private copy does" {
-  file = sample.utf8_lossy().replace("1 RESN CONFIDENTIAL, LOCKED\n", "1 RESN LOCKED\n")
+  file = unmarked_sample()
   whole = private_paths(file, 1950, [])
   for name in Set.of(rows_of(file).map(row => row.tag)) {
     tag = Tag(name)
@@ -57,7 +55,7 @@ test "whichever tag of a full sample is dropped, what must hold of a private cop
 }
 
 test "whichever line of a full sample has a declared tag, dropping SCHMA causes no error" {
-  file = sample.utf8_lossy().replace("1 RESN CONFIDENTIAL, LOCKED\n", "")
+  file = unmarked_sample()
   found = classified(file)
   for id: Id, node in found.outline.nodes {
     kind = found.kind(id) else continue
