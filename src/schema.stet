@@ -105,6 +105,8 @@ fn meaning_of(uri: Str) -> Meaning {
   }
 }
 
+pub fn Schema.tags(self) -> List<Text> { @by_tag.keys() }
+
 pub fn Schema.declares(self, tag: Str) -> Bool { @by_tag.has(tag) }
 
 fn Schema.all_meanings(self, tag: Str) -> [Meaning] {
@@ -120,11 +122,9 @@ pub fn Schema.allows(self, tag: Str, use: Use) -> Bool {
   @all_meanings(tag).any(meaning => can_be(meaning, use))
 }
 
-// Says whether a tag is this word of the standard, such as RESN or PRIVACY, or has any declaration
-// that makes it so.
+// Says whether any of a tag's declarations is this word of the standard, such as RESN or PRIVACY.
 pub fn Schema.may_stand_for(self, tag: Str, use: Use, standard: Str) -> Bool {
-  tag == standard
-    or @all_meanings(tag).any(meaning => can_be(meaning, use) and meaning.is_spelled(standard))
+  @all_meanings(tag).any(meaning => can_be(meaning, use) and meaning.is_spelled(standard))
 }
 
 // Records are at level 0, and other structures below it. Among standard structures, one that's at

@@ -89,3 +89,16 @@ noted() {
 noted 1 | tree noted.ged
 noted 0 | tree expected
 expect_private noted.ged expected '0 of 100000' --drop NOTE --drop _X --drop SCHMA
+
+# The value of many marks has many declarations, and only the last makes it secret.
+declared() {
+  awk -v is_whole="$1" 'BEGIN {
+    print "1 SCHMA"
+    for (i = 1; i <= 100000; i++) print "2 TAG _X https://example.org/" i
+    print "2 TAG _X https://gedcom.io/terms/v7/enum-PRIVACY\n0 @I1@ INDI\n1 DEAT Y"
+    if (is_whole) for (i = 1; i <= 100000; i++) print "1 _MILT\n2 RESN _X"
+  }'
+}
+declared 1 | tree declared.ged
+declared 0 | tree expected
+expect_private declared.ged expected '0 of 1'
