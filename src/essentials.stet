@@ -18,28 +18,29 @@ pub fn find_essential(tree: Tree, dropped: Selection) -> Selection {
     result.has(id) == (must_stay(tree, id) and not is_dropped_declaration(tree, dropped, id))
   }
 
-  is_schema_needed = needs_schema(tree)
+  // With nothing dropped, there's no need to search for what relies on the declarations.
+  keeps_schema = dropped.count() == 0 or needs_schema(tree)
   var essential = Selection.empty(tree.outline)
   for id: Id, _ in tree.outline.nodes {
     invariant every done: Id {
       essential.has(done)
         == (Int(done) < Int(id)
           and must_stay(tree, done)
-          and (is_schema_needed or not is_dropped_declaration(tree, dropped, done)))
+          and (keeps_schema or not is_dropped_declaration(tree, dropped, done)))
     }
 
-    if is_essential(tree, dropped, is_schema_needed, id) { essential.add(id) }
+    if is_essential(tree, dropped, keeps_schema, id) { essential.add(id) }
   }
 
   essential
 }
 
-fn is_essential(tree: Tree, dropped: Selection, is_schema_needed: Bool, id: Id) -> Bool {
+fn is_essential(tree: Tree, dropped: Selection, keeps_schema: Bool, id: Id) -> Bool {
   claim result
-    == (must_stay(tree, id) and (is_schema_needed or not is_dropped_declaration(tree, dropped, id)))
+    == (must_stay(tree, id) and (keeps_schema or not is_dropped_declaration(tree, dropped, id)))
 
   if is_declaration(tree, id) {
-    is_schema_needed or not is_dropped_in_header(tree, dropped, id)
+    keeps_schema or not is_dropped_in_header(tree, dropped, id)
   } else {
     is_frame(tree, id) or is_kinship(tree, id)
   }
